@@ -1,0 +1,247 @@
+// The everyday rules of one cluster: Raft's elections and replication. Nothing here knows about
+// recovery, the network or the clock.
+import ./log { Entry, Log, Name, Record, Term, Tip }
+
+const heartbeat_ticks = 5
+const patience_ticks = 25  // how long a server goes on trusting a silent leader
+
+pub type BatchSize = Int where it >= 1
+
+// What a server saves before it sends anything, and so still has after a crash. Plain Raft may
+// forget `committed`, but a recovery depends on it.
+pub data Disk {
+  term: Term = 0,
+  voted_for: Name? = none,
+  log: Log = Log.of([]),
+  committed: Size = 0,
+} where committed <= log.entries.size
+
+pub type Message =
+  // A poll asks who would vote, and raises no term. Without it, survivors that can't win would
+  // raise their terms for ever, and every recovery plan would be out of date at once.
+  | poll(Tip)
+  | would_vote
+  | ask_vote(Tip)
+  | vote
+  | append(after: Tip, entries: List<Entry>, committed: Size)
+  | appended(size: Size)
+  | declined(committed: Size)
+
+pub data Mail { from: Name, to: Name, term: Term, message: Message }
+
+// What a leader knows of a follower's log: where to send from, and how much of it is known to
+// match.
+pub data Progress { next: Size, matched: Size = 0 }
+
+pub type Role =
+  | follower(leader: Name?)
+  | polling(supporters: Set<Name>)
+  | candidate(voters: Set<Name>)
+  | leader(followers: Map<Name, Progress>)
+
+pub type Replica {
+  pub readonly name: Name,
+  pub readonly disk: Disk,
+  pub readonly role: Role = :follower(none),
+  quiet_ticks: Int = 0,
+  batch_size: BatchSize,  // the most entries in one message
+}
+
+pub type Refusal = not_leader
+
+pub fn Replica.new(name: Name, disk: Disk, batch_size: BatchSize) -> Replica {
+  Replica { name, disk, batch_size }
+}
+
+// Forgets all but the disk.
+pub fn Replica.restart(edit self) {
+  @role = :follower(none)
+  @quiet_ticks = 0
+}
+
+// The leader that this server believes in, which may be itself.
+pub fn Replica.leader(self) -> Name? {
+  match @role {
+    :leader(_) => @name
+    :follower(leader) => if @quiet_ticks < patience_ticks { leader } else { none }
+    :polling(_) | :candidate(_) => none
+  }
+}
+
+// `is_eager` should be true at random, so that servers seldom stand for election together.
+pub fn Replica.tick(edit self, is_eager: Bool, edit outbox: List<Mail>) {
+  @quiet_ticks += 1
+  if @role is :leader(_) {
+    if @quiet_ticks >= heartbeat_ticks { @heartbeat(edit outbox) }
+  } else if @quiet_ticks >= patience_ticks and is_eager {
+    @start_poll(edit outbox)
+  }
+}
+
+pub fn Replica.receive(edit self, mail: Mail, edit outbox: List<Mail>) {
+  if mail.term > @disk.term {
+    @disk.term = mail.term
+    @disk.voted_for = none
+    @role = :follower(none)
+  }
+
+  if mail.term < @disk.term {
+    // The reply tells an outdated sender the term.
+    if mail.message is :poll(_) | :ask_vote(_) | :append(_, _, _) {
+      outbox.push(@mail(mail.from, :declined(@disk.committed)))
+    }
+
+    return
+  }
+
+  match mail.message {
+    :poll(tip) => if @leader() is none and tip >= @disk.log.tip() {
+      outbox.push(@mail(mail.from, :would_vote))
+    }
+    :would_vote => @count_supporter(mail.from, edit outbox)
+    :ask_vote(tip) => @consider_vote(mail.from, tip, edit outbox)
+    :vote => @count_vote(mail.from, edit outbox)
+    :append(after, entries, committed) => {
+      @role = :follower(mail.from)
+      @quiet_ticks = 0
+      reply = @follow(after, entries, committed)
+      outbox.push(@mail(mail.from, reply))
+    }
+    :appended(size) => @note_appended(mail.from, size, edit outbox)
+    :declined(committed) => @note_declined(mail.from, committed)
+  }
+}
+
+// Adds a line of cargo to a leader's log. The next heartbeat sends it.
+pub fn Replica.write(edit self, cargo: Str) {
+  if @role is not :leader(_) { fail Refusal.not_leader }
+  @add(:cargo(cargo))
+  @advance_commit()
+}
+
+fn Replica.mail(self, to: Name, take message: Message) -> Mail {
+  Mail { from: @name, to, term: @disk.term, message }
+}
+
+fn Replica.peers(self) -> List<Name> {
+  @disk.log.membership().names().filter(name => name != @name)
+}
+
+// Elections
+
+pub fn Disk.may_stand(self, name: Name) -> Bool { @log.membership().names().has(name) }
+
+// Stands for election now, without waiting for a timeout.
+pub fn Replica.start_poll(edit self, edit outbox: List<Mail>) {
+  if not @disk.may_stand(@name) { return }
+  @role = :polling(Set())
+  @quiet_ticks = 0
+  for peer in @peers() { outbox.push(@mail(peer, :poll(@disk.log.tip()))) }
+  @count_supporter(@name, edit outbox)
+}
+
+fn Replica.count_supporter(edit self, name: Name, edit outbox: List<Mail>) {
+  :polling(supporters) = edit @role else return
+  supporters.add(name)
+  if not @disk.log.membership().is_quorum(supporters) { return }
+
+  @disk.term += 1
+  @disk.voted_for = @name
+  @role = :candidate(Set())
+  @quiet_ticks = 0
+  for peer in @peers() { outbox.push(@mail(peer, :ask_vote(@disk.log.tip()))) }
+  @count_vote(@name, edit outbox)
+}
+
+fn Replica.consider_vote(edit self, candidate: Name, tip: Tip, edit outbox: List<Mail>) {
+  is_free = @disk.voted_for is none or @disk.voted_for == candidate
+  if not is_free or tip < @disk.log.tip() { return }
+  @disk.voted_for = candidate
+  @quiet_ticks = 0
+  outbox.push(@mail(candidate, :vote))
+}
+
+fn Replica.count_vote(edit self, name: Name, edit outbox: List<Mail>) {
+  :candidate(voters) = edit @role else return
+  voters.add(name)
+  if not @disk.log.membership().is_quorum(voters) { return }
+
+  @role = :leader(Map())
+  @add(:elected(@name))
+  @advance_commit()
+  @heartbeat(edit outbox)
+}
+
+// Following
+
+// Takes in a leader's entries, and returns the reply.
+fn Replica.follow(edit self, after: Tip, entries: [Entry], committed: Size) -> Message {
+  if after.size > @disk.log.size() or @disk.log.term_at(after.size) != after.term {
+    return :declined(@disk.committed)
+  }
+
+  for offset, entry in entries { @store(after.size + offset, entry) }
+  matched = after.size + entries.size
+  @disk.committed = max(@disk.committed, min(committed, matched))
+  :appended(matched)
+}
+
+// Puts a leader's entry at this position, in place of any other and all that follows it.
+fn Replica.store(edit self, at: Size, entry: Entry) {
+  if @disk.log.entries.get(at) == entry { return }
+  if at < @disk.committed { panic("a leader never contradicts a committed entry") }
+  @disk.log.truncate(at)
+  @disk.log.push(entry)
+}
+
+// Leading
+
+fn Replica.add(edit self, take record: Record) {
+  @disk.log.push(Entry { term: @disk.term, record })
+}
+
+fn Replica.heartbeat(edit self, edit outbox: List<Mail>) {
+  @quiet_ticks = 0
+  for peer in @peers() { @send_entries(peer, edit outbox) }
+}
+
+fn Replica.send_entries(edit self, to: Name, edit outbox: List<Mail>) {
+  :leader(followers) = edit @role else return
+  next = followers.get_or_insert(to, Progress { next: @disk.committed }).next
+  after = Tip { term: @disk.log.term_at(next), size: next }
+  entries = copy @disk.log.entries[next..].first_items(@batch_size)
+  outbox.push(@mail(to, :append(after, entries, @disk.committed)))
+}
+
+fn Replica.note_appended(edit self, from: Name, size: Size, edit outbox: List<Mail>) {
+  :leader(followers) = edit @role else return
+  edit progress = followers.get(from) else return
+  if size <= progress.matched { return }
+  progress = Progress { next: size, matched: size }
+  @advance_commit()
+  if size < @disk.log.size() { @send_entries(from, edit outbox) }
+}
+
+// Whatever a follower has committed is sure to match, so the next heartbeat starts from there.
+fn Replica.note_declined(edit self, from: Name, committed: Size) {
+  :leader(followers) = edit @role else return
+  edit progress = followers.get(from) else return
+  progress.next = max(progress.matched, committed)
+}
+
+fn Replica.advance_commit(edit self) {
+  :leader(followers) = @role else return
+  var sizes = Set.of(followers.map((_, progress) => progress.matched))
+  sizes.add(@disk.log.size())
+
+  for size in sizes {
+    // Counting copies only commits an entry of the leader's own term, and so those before it.
+    if size <= @disk.committed or @disk.log.term_at(size) != @disk.term { continue }
+    var holders = Set.of([@name])
+    for name, progress in followers {
+      if progress.matched >= size { holders.add(name) }
+    }
+
+    if @disk.log.membership().is_quorum(holders) { @disk.committed = size }
+  }
+}

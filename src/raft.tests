@@ -1,0 +1,74 @@
+import ./samples { cargo, disk_of_five }
+
+// Delivers one message, and returns what the replica sends because of it.
+fn Replica.hear(edit self, from: Name, term: Term, message: Message) -> List<Message> {
+  var outbox = List<Mail>()
+  @receive(Mail { from, to: @name, term, message }, edit outbox)
+  outbox.map(mail => mail.message)
+}
+
+// Server a, just elected by b and c in the term after the disk's.
+fn elected(disk: Disk) -> Replica {
+  var replica = Replica("a", disk, 8), outbox = List<Mail>()
+  replica.start_poll(edit outbox)
+  for voter in ["b", "c"] { _ = replica.hear(voter, disk.term, :would_vote) }
+  for voter in ["b", "c"] { _ = replica.hear(voter, disk.term + 1, :vote) }
+  expect replica.leader() == "a"
+  replica
+}
+
+test "a minority's polls change nothing on its disks" {
+  disk = disk_of_five(3, 1, [])
+  var replica = Replica("a", disk, 8), outbox = List<Mail>()
+  for _ in 0..200 {
+    replica.tick(true, edit outbox)
+    _ = replica.hear("b", 3, :would_vote)
+    _ = replica.hear("b", 3, :poll(disk.log.tip()))
+  }
+
+  expect outbox.any(mail => mail.message is :poll(_))
+  expect replica.disk == disk
+}
+
+test "a server votes once in a term, even after a restart, and not for an older log" {
+  var replica = Replica("a", disk_of_five(1, 1, [cargo(1, "tea")]), 8)
+  expect replica.hear("b", 2, :ask_vote(Tip { term: 0, size: 1 })) == []
+  expect replica.hear("c", 2, :ask_vote(Tip { term: 1, size: 2 })) == [:vote]
+  replica.restart()
+  expect replica.hear("d", 2, :ask_vote(Tip { term: 1, size: 9 })) == []
+  expect replica.hear("d", 3, :ask_vote(Tip { term: 1, size: 9 })) == [:vote]
+}
+
+test "an entry is committed once a majority has it" {
+  var leader = elected(disk_of_five(0, 1, []))
+  leader.write("tea")
+  _ = leader.hear("b", 1, :appended(3))
+  expect leader.disk.committed == 1
+  _ = leader.hear("c", 1, :appended(3))
+  expect leader.disk.committed == 3
+}
+
+test "a majority's copies don't commit an earlier term's entry" {
+  var leader = elected(disk_of_five(1, 1, [cargo(1, "tea")]))
+  for follower in ["b", "c"] { _ = leader.hear(follower, 2, :appended(2)) }
+  expect leader.disk.committed == 1
+}
+
+test "a follower replaces what conflicts, and a late message removes nothing" {
+  var replica = Replica("b", disk_of_five(1, 1, [cargo(1, "tea"), cargo(1, "rum")]), 8)
+  start = Tip { term: 0, size: 1 }
+  expect replica.hear("a", 2, :append(Tip { term: 2, size: 2 }, [], 2)) == [:declined(1)]
+  expect replica.hear("a", 2, :append(start, [], 3)) == [:appended(1)]
+  expect replica.disk.committed == 1
+
+  entries: List<Entry> = [cargo(2, "salt"), cargo(2, "rice")]
+  expect replica.hear("a", 2, :append(start, entries, 2)) == [:appended(3)]
+  expect replica.hear("a", 2, :append(start, [cargo(2, "salt")], 1)) == [:appended(2)]
+  expect replica.disk == disk_of_five(2, 2, entries)
+}
+
+test "only a leader takes a write" {
+  var replica = elected(disk_of_five(0, 1, []))
+  _ = replica.hear("b", 2, :declined(1))
+  expect replica.write("tea") fails :not_leader
+}
