@@ -42,6 +42,20 @@ test "status lists each server" with scenarios {
   )
 }
 
+test "voters can be added and removed, one change at a time" with scenarios {
+  expect_ending(
+    "servers a b c; wait; at b voters a b f; at a voters a",
+    "  a starts the change.\n> at a voters a\n  Refused: a membership change is still under way.",
+  )
+  expect_ending(
+    "servers a b c; wait; at b voters a b f; wait; log f",
+    """
+        entry 3  term 1  (voters: a b c -> a b f)  committed
+        entry 4  term 1  (voters: a b f)           committed
+      """,
+  )
+}
+
 test "a mistake stops the script, and says where" with scenarios {
   with_tool(() => {
     expect run_command("", input: "# Hello\nservers a b\ncrash z\nstatus\n") == CommandResult {
@@ -61,7 +75,7 @@ test "a mistake stops the script, and says where" with scenarios {
 
 test "control characters in cargo don't reach the terminal" with scenarios {
   with_tool(() => {
-    shown = run_command("", input: "servers a\nat a write \u{1b}[2Jtea\nlog a").stdout
+    shown = run_command("", input: "servers a\nwait\nat a write \u{1b}[2Jtea\nlog a").stdout
     expect shown.count("[2Jtea") == 2 and not shown.contains("\u{1b}")
   })
 }

@@ -1,5 +1,5 @@
-// The everyday rules of one cluster: Raft's elections and replication. Nothing here knows about
-// recovery, the network or the clock.
+// The everyday rules of one cluster: Raft's elections, replication and membership changes. Nothing
+// here knows about recovery, the network or the clock.
 import ./log { Entry, Log, Name, Record, Term, Tip }
 
 const heartbeat_ticks = 5
@@ -47,7 +47,7 @@ pub type Replica {
   batch_size: BatchSize,  // the most entries in one message
 }
 
-pub type Refusal = not_leader
+pub type Refusal = not_leader | already_changing
 
 pub fn Replica.new(name: Name, disk: Disk, batch_size: BatchSize) -> Replica {
   Replica { name, disk, batch_size }
@@ -72,7 +72,9 @@ pub fn Replica.leader(self) -> Name? {
 pub fn Replica.tick(edit self, is_eager: Bool, edit outbox: List<Mail>) {
   @quiet_ticks += 1
   if @role is :leader(_) {
-    if @quiet_ticks >= heartbeat_ticks { @heartbeat(edit outbox) }
+    if @quiet_ticks < heartbeat_ticks { return }
+    @advance_commit()  // A lone voter gets no replies to prompt this.
+    @heartbeat(edit outbox)
   } else if @quiet_ticks >= patience_ticks and is_eager {
     @start_poll(edit outbox)
   }
@@ -116,8 +118,19 @@ pub fn Replica.receive(edit self, mail: Mail, edit outbox: List<Mail>) {
 pub fn Replica.write(edit self, cargo: Str) {
   if @role is not :leader(_) { fail Refusal.not_leader }
   @add(:cargo(cargo))
-  @advance_commit()
 }
+
+// Starts to move the cluster to these voters, by way of a joint membership.
+pub fn Replica.change_voters(edit self, voters: [Name]) {
+  require not voters.is_empty()
+
+  if @role is not :leader(_) { fail Refusal.not_leader }
+  :stable(current) = @disk.log.membership() else fail Refusal.already_changing
+  if not @disk.is_membership_committed() { fail Refusal.already_changing }
+  @add(:members(:joint(current, copy voters)))
+}
+
+pub fn Disk.is_membership_committed(self) -> Bool { @log.membership_number <= @committed }
 
 fn Replica.mail(self, to: Name, take message: Message) -> Mail {
   Mail { from: @name, to, term: @disk.term, message }
@@ -129,7 +142,10 @@ fn Replica.peers(self) -> List<Name> {
 
 // Elections
 
-pub fn Disk.may_stand(self, name: Name) -> Bool { @log.membership().names().has(name) }
+// A server that's being removed may still stand, since it may have the only log that can win.
+pub fn Disk.may_stand(self, name: Name) -> Bool {
+  @log.membership().names().has(name) or not @is_membership_committed()
+}
 
 // Stands for election now, without waiting for a timeout.
 pub fn Replica.start_poll(edit self, edit outbox: List<Mail>) {
@@ -168,7 +184,6 @@ fn Replica.count_vote(edit self, name: Name, edit outbox: List<Mail>) {
 
   @role = :leader(Map())
   @add(:elected(@name))
-  @advance_commit()
   @heartbeat(edit outbox)
 }
 
@@ -243,5 +258,15 @@ fn Replica.advance_commit(edit self) {
     }
 
     if @disk.log.membership().is_quorum(holders) { @disk.committed = size }
+  }
+
+  if @disk.is_membership_committed() { @continue_change() }
+}
+
+// Takes the next step of a membership change, now that the last one is committed.
+fn Replica.continue_change(edit self) {
+  match @disk.log.membership() {
+    :joint(_, to) => @add(:members(:stable(to)))
+    :stable(voters) => if not voters.has(@name) { @role = :follower(none) }
   }
 }

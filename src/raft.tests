@@ -72,3 +72,22 @@ test "only a leader takes a write" {
   _ = replica.hear("b", 2, :declined(1))
   expect replica.write("tea") fails :not_leader
 }
+
+test "a change needs both majorities, and a leader that it removes steps down at the end" {
+  var leader = elected(disk_of_five(0, 1, []))
+  leader.change_voters(["x", "y", "z"])
+  expect leader.change_voters(["a"]) fails :already_changing
+
+  var outbox = List<Mail>()
+  leader.heartbeat(edit outbox)
+  for follower in ["b", "c", "x"] { _ = leader.hear(follower, 1, :appended(3)) }
+  expect leader.disk.committed == 1
+  _ = leader.hear("y", 1, :appended(3))
+  expect leader.disk.committed == 3
+  expect leader.disk.log.membership() == :stable(["x", "y", "z"])
+  expect leader.change_voters(["a"]) fails :already_changing
+  expect leader.disk.may_stand("a")
+
+  for follower in ["x", "y"] { _ = leader.hear(follower, 1, :appended(4)) }
+  expect leader.leader() is none and not leader.disk.may_stand("a")
+}

@@ -6,6 +6,7 @@ const default_wait_ticks = 100
 pub type Command =
   | servers(List<Name>)
   | write(via: Name, cargo: Text)
+  | change_voters(via: Name, voters: List<Name>)
   | wait(ticks: Int)
   | crash(List<Name>)
   | restart(List<Name>)
@@ -24,6 +25,7 @@ pub fn parse(line: Str) -> Command? {
   match words {
     ["servers", ..] => :servers(parse_names(words[1..]))
     ["at", via, "write", _, ..] => :write(parse_name(via), after_words(line, 3))
+    ["at", via, "voters", ..] => :change_voters(parse_name(via), parse_names(words[3..]))
     ["wait"] => :wait(default_wait_ticks)
     ["wait", ticks] => :wait(parse_number(ticks))
     ["crash", ..] => :crash(parse_names(words[1..]))

@@ -16,6 +16,7 @@ pub fn Session.run(edit self, command: Command) -> Text {
       match refusal {
         Mistake(mistake) => fail mistake
         NoLeader(reason) => refused(wording.no_leader(reason))
+        raft.Refusal(:already_changing) => refused("a membership change is still under way")
         raft.Refusal(:not_leader) => panic("requests only go to a leader")
       }
     }
@@ -37,6 +38,10 @@ fn obey(edit scene: World, command: Command) -> Text {
     :write(via, cargo) => {
       (leader, number) = scene.write(known(scene, via), cargo)
       return "  {leader} takes it as entry {number}.\n"
+    }
+    :change_voters(via, voters) => {
+      leader = scene.change_voters(known(scene, via), voters)
+      return "  {leader} starts the change.\n"
     }
     :wait(ticks) => for _ in 0..ticks { scene.tick() }
     :crash(names) => for name in all_known(scene, names) { scene.crash(name) }

@@ -20,6 +20,7 @@ pub type World {
   pub readonly now: Int = 0,
   pub readonly servers: Map<Name, Replica>,
   pub readonly down: Set<Name> = Set(),
+  batch_size: BatchSize,
   network: Network<Mail>,
   rng: random.Rng,
   events: List<(Int, Event)> = [],
@@ -33,6 +34,7 @@ pub fn World.new(names: [Name], conditions: Conditions) -> World {
   disk = Disk { log: Log.of([founding]), committed: 1 }
   var world = World {
     servers: Map.of(names, name => (name, Replica(name, disk, conditions.batch_size))),
+    batch_size: conditions.batch_size,
     network: network.new(random.stream(conditions.seed, 0), conditions.loss),
     rng: random.stream(conditions.seed, 1),
   }
@@ -84,7 +86,7 @@ fn glance(server: Replica) -> Glance {
 fn changes(name: Name, before: Glance, after: Glance) -> List<Event> {
   var events = List<Event>()
   if after.is_leader and not before.is_leader { events.push(:elected(name, after.term)) }
-  if after.is_leader and after.committed > before.committed {
+  if before.is_leader and after.committed > before.committed {
     events.push(:committed(name, before.committed + 1, after.committed))
   }
 
@@ -127,4 +129,16 @@ pub fn World.write(edit self, via: Name, cargo: Str) -> (Name, Size) {
   leader = @leader_via(via)
   @step(leader, (edit server, edit _outbox) => server.write(cargo))
   (leader, @server(leader).disk.log.size())
+}
+
+// Asks a leader to move to these voters, and starts a blank server for each name that's new.
+// Returns that leader.
+pub fn World.change_voters(edit self, via: Name, voters: [Name]) -> Name {
+  leader = @leader_via(via)
+  @step(leader, (edit server, edit _outbox) => server.change_voters(voters))
+  for name in voters {
+    if not @servers.has(name) { @servers[name] = Replica(name, Disk {}, @batch_size) }
+  }
+
+  leader
 }

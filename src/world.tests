@@ -44,11 +44,15 @@ fn Audit.write(edit self, via: Name) -> Text? {
 fn Audit.stir(edit self, edit rng: random.Rng) {
   names = @world.servers.keys()
   name = names[rng.below(names.size)]
-  match rng.below(10) {
+  match rng.below(11) {
     0..=3 => _ = @write(name)
     4 => @world.crash(name)
     5..=7 => @world.restart(name)
     8 => @world.isolate(rng.sample(names, 1 + rng.below(3)))
+    9 => {
+      voters = rng.sample(names + ["s{names.size}"], 1 + rng.below(5))
+      _ = @world.change_voters(name, voters) catch _ {}
+    }
     else => @world.heal()
   }
 
