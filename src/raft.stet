@@ -16,6 +16,8 @@ pub data Disk {
   committed: Size = 0,
 } where committed <= log.entries.size
 
+pub fn Disk.committed_entries(self) -> [Entry] { @log.entries[..@committed] }
+
 pub type Message =
   // A poll asks who would vote, and raises no term. Without it, survivors that can't win would
   // raise their terms for ever, and every recovery plan would be out of date at once.

@@ -1,0 +1,90 @@
+// Draws up a new cluster from what the survivors of a broken one report.
+import ./log { Entry, Log, Name }
+import ./raft { Disk }
+
+// The first cluster is number 0. A plan has the number of the cluster that it would found, and a
+// later plan has a greater one.
+pub type ClusterId = Int where it >= 0
+
+// All that a server has saved about its cluster.
+pub data Report { name: Name, cluster: ClusterId, disk: Disk }
+
+pub type Plan {
+  pub readonly id: ClusterId,
+  pub readonly survivors: List<Report>,
+  pub readonly source: Name,  // whose log the history is
+  pub readonly history: List<Entry>,
+  // This many entries of the history are known to be committed, and the rest are uncertain.
+  pub readonly known_committed: Size,
+}
+  // Every entry that a survivor knows to be committed is kept, in its place.
+  claim @known_committed <= @history.size
+  claim every survivor in @survivors {
+    @history[..@known_committed].starts_with(survivor.disk.committed_entries())
+  }
+  // Nothing is called committed on a guess.
+  claim any survivor in @survivors { survivor.disk.committed == @known_committed }
+
+pub type NoPlan =
+  | no_survivors
+  | can_elect(Name)            // The cluster isn't broken, so there's no reason to risk a loss.
+  | contradiction(Name, Name)  // Only a damaged disk can cause this.
+
+// Takes one report from each survivor of one cluster.
+pub fn draw(id: ClusterId, reports: [Report]) -> Plan {
+  claim if succeeds { result.id == id and result.survivors == reports }
+
+  surest = reports.max_by(report => report.disk.committed) else fail NoPlan.no_survivors
+  known = surest.disk.committed_entries()
+  for report in reports {
+    if not known.starts_with(report.disk.committed_entries()) {
+      fail NoPlan.contradiction(surest.name, report.name)
+    }
+  }
+
+  for report in reports {
+    if could_be_elected(report, reports) { fail NoPlan.can_elect(report.name) }
+  }
+
+  // Raft's own choice, the most up-to-date log, isn't enough. A survivor that was still catching
+  // up may know that an old term's entry is committed, while another holds a later term's rival.
+  var best = copy surest
+  for report in reports {
+    if report.disk.log.tip() > best.disk.log.tip() and report.disk.log.entries.starts_with(known) {
+      best = report
+    }
+  }
+
+  Plan {
+    id,
+    survivors: copy reports,
+    source: best.name,
+    history: best.disk.log.entries,
+    known_committed: surest.disk.committed,
+  }
+}
+
+fn could_be_elected(candidate: Report, reports: [Report]) -> Bool {
+  disk = candidate.disk
+  var willing = Set<Name>()
+  for voter in reports {
+    if voter.disk.log.tip() <= disk.log.tip() { willing.add(voter.name) }
+  }
+
+  disk.may_stand(candidate.name) and disk.log.membership().is_quorum(willing)
+}
+
+pub fn Plan.replaces(self) -> ClusterId { @survivors[0].cluster }
+
+pub fn Plan.voters(self) -> List<Name> { @survivors.map(survivor => survivor.name) }
+
+// What every survivor starts the new cluster with. Its last entry names the new voters, and so
+// overrides any half-finished change. All the voters start with all of it, so it's all committed.
+pub fn Plan.founding_disk(self) -> Disk {
+  claim result.committed_entries().starts_with(@history)
+
+  latest = @survivors.max_by(survivor => survivor.disk.term) else panic("a plan has a survivor")
+  term = latest.disk.term + 1
+  entries = @history + [Entry { term, record: :members(:stable(@voters())) }]
+  Disk { term, committed: entries.size, log: Log.of(entries) }
+}
