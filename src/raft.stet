@@ -55,6 +55,8 @@ pub fn Replica.new(name: Name, disk: Disk, batch_size: BatchSize) -> Replica {
   Replica { name, disk, batch_size }
 }
 
+pub fn Replica.with_disk(self, disk: Disk) -> Replica { Replica(@name, disk, @batch_size) }
+
 // Forgets all but the disk.
 pub fn Replica.restart(edit self) {
   @role = :follower(none)

@@ -49,7 +49,7 @@ fn obey(edit scene: World, command: Command) -> Text {
     :isolate(names) => scene.isolate(all_known(scene, names))
     :heal => scene.heal()
     :status => return wording.status(scene)
-    :show_log(name) => return wording.log_listing(scene.server(known(scene, name)).disk)
+    :show_log(name) => return wording.log_listing(scene.server(known(scene, name)).replica.disk)
   }
 
   ""

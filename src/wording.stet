@@ -62,8 +62,8 @@ fn role(current: Role) -> Text {
 pub fn status(scene: World) -> Text {
   var rows: List<List<Text>> = [["server", "state"] + disk_headings]
   for name, server in scene.servers {
-    state = if scene.down.has(name) { "down" } else { role(server.role) }
-    rows.push([name, state] + disk_cells(server.disk))
+    state = if scene.down.has(name) { "down" } else { role(server.replica.role) }
+    rows.push([name, state] + disk_cells(server.replica.disk))
   }
 
   columns(rows)

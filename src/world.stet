@@ -2,8 +2,10 @@
 // It makes no decisions for the servers. The same seed and the same calls give the same run.
 import random
 import ./log { Entry, Log, Name, Term }
-import ./network { Network, Packet, Percent }
-import ./raft { BatchSize, Disk, Mail, Replica }
+import ./network { Network, Percent }
+import ./raft { BatchSize, Disk }
+import ./server { Server }
+import ./wire { Body, Outbox }
 
 // Once a server has lost patience with its leader, it stands for election at one tick in this many.
 const eagerness_odds = 12
@@ -18,10 +20,10 @@ pub type NoLeader = down(Name) | none_known(Name)
 
 pub type World {
   pub readonly now: Int = 0,
-  pub readonly servers: Map<Name, Replica>,
+  pub readonly servers: Map<Name, Server>,
   pub readonly down: Set<Name> = Set(),
   batch_size: BatchSize,
-  network: Network<Mail>,
+  network: Network<Body>,
   rng: random.Rng,
   events: List<(Int, Event)> = [],
 }
@@ -33,7 +35,7 @@ pub fn World.new(names: [Name], conditions: Conditions) -> World {
   founding = Entry { term: 0, record: :members(:stable(copy names)) }
   disk = Disk { log: Log.of([founding]), committed: 1 }
   var world = World {
-    servers: Map.of(names, name => (name, Replica(name, disk, conditions.batch_size))),
+    servers: Map.of(names, name => (name, Server(name, 0, disk, conditions.batch_size))),
     batch_size: conditions.batch_size,
     network: network.new(random.stream(conditions.seed, 0), conditions.loss),
     rng: random.stream(conditions.seed, 1),
@@ -61,25 +63,23 @@ pub fn World.tick(edit self) {
 }
 
 // Lets one server act, sends what it has to send, and notes what became of it.
-fn World.step<E>(edit self, name: Name, act: fn(edit Replica, edit List<Mail>) fails E) {
+fn World.step<E>(edit self, name: Name, act: fn(edit Server, edit Outbox) fails E) {
   edit server = @servers.get(name) else panic("callers only name servers that exist")
   before = glance(server)
-  var outbox = List<Mail>()
+  var outbox: Outbox = []
   act(edit server, edit outbox)
   for event in changes(name, before, glance(server)) { @events.push((@now, event)) }
-  for mail in outbox {
-    @network.send(Packet { from: name, to: mail.to, body: mail })
-  }
+  for packet in take outbox { @network.send(packet) }
 }
 
 // As much of a server as it takes to tell what a step did.
 data Glance { is_leader: Bool, term: Term, committed: Size }
 
-fn glance(server: Replica) -> Glance {
+fn glance(server: Server) -> Glance {
   Glance {
-    is_leader: server.role is :leader(_),
-    term: server.disk.term,
-    committed: server.disk.committed,
+    is_leader: server.replica.role is :leader(_),
+    term: server.replica.disk.term,
+    committed: server.replica.disk.committed,
   }
 }
 
@@ -109,15 +109,15 @@ pub fn World.heal(edit self) { @network.heal() }
 
 // Requests
 
-pub fn World.server(self, name: Name) -> read Replica {
+pub fn World.server(self, name: Name) -> read Server {
   @servers.get(name) else panic("callers only name servers that exist")
 }
 
 // The leader that a clerk who stands beside this server is sent to, and can reach.
 fn World.leader_via(self, name: Name) -> Name {
   if @down.has(name) { fail NoLeader.down(name) }
-  leader = @server(name).leader() else fail NoLeader.none_known(name)
-  if not @network.connects(name, leader) or @server(leader).leader() != leader {
+  leader = @server(name).replica.leader() else fail NoLeader.none_known(name)
+  if not @network.connects(name, leader) or @server(leader).replica.leader() != leader {
     fail NoLeader.none_known(name)
   }
 
@@ -128,7 +128,7 @@ fn World.leader_via(self, name: Name) -> Name {
 pub fn World.write(edit self, via: Name, cargo: Str) -> (Name, Size) {
   leader = @leader_via(via)
   @step(leader, (edit server, edit _outbox) => server.write(cargo))
-  (leader, @server(leader).disk.log.size())
+  (leader, @server(leader).replica.disk.log.size())
 }
 
 // Asks a leader to move to these voters, and starts a blank server for each name that's new.
@@ -136,8 +136,9 @@ pub fn World.write(edit self, via: Name, cargo: Str) -> (Name, Size) {
 pub fn World.change_voters(edit self, via: Name, voters: [Name]) -> Name {
   leader = @leader_via(via)
   @step(leader, (edit server, edit _outbox) => server.change_voters(voters))
+  cluster = @server(leader).cluster
   for name in voters {
-    if not @servers.has(name) { @servers[name] = Replica(name, Disk {}, @batch_size) }
+    if not @servers.has(name) { @servers[name] = Server(name, cluster, Disk {}, @batch_size) }
   }
 
   leader

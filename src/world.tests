@@ -24,8 +24,8 @@ fn Audit.wait(edit self, ticks: Int) {
 
 fn Audit.check(edit self) {
   for name, server in @world.servers {
-    disk = server.disk
-    if server.role is :leader(_) { expect @leaders.get_or_insert(disk.term, name) == name }
+    disk = server.replica.disk
+    if server.replica.role is :leader(_) { expect @leaders.get_or_insert(disk.term, name) == name }
     shared_size = min(disk.committed, @ledger.size)
     expect disk.log.entries[..shared_size] == @ledger[..shared_size]
     @ledger.extend(disk.log.entries[shared_size..disk.committed])
