@@ -1,0 +1,153 @@
+// The node that the operator runs a recovery from. It surveys the survivors, offers a plan, and
+// once that's approved, applies it by a two-phase commit: every survivor holds still, and then all
+// join.
+import ./log { Name }
+import ./network { Packet }
+import ./plan { ClusterId, NoPlan, Plan, Report }
+import ./wire { Answer, Order, Outbox, coordinator_name, retry_ticks }
+
+// A server that doesn't answer in this time is taken to be lost.
+const survey_ticks = 100
+
+pub type Stage =
+  | idle
+  | surveying(until: Int, reports: Map<Name, Frozen<Report>>)
+  | proposed(Frozen<Plan>)
+  | approved(Frozen<Plan>, holding: Set<Name>)
+
+// What the operator is told.
+pub type Notice =
+  | drawn(ClusterId)
+  | no_plan(NoPlan)
+  | applied(ClusterId)
+  | refused(ClusterId, changed: Name)
+  | canceled(ClusterId)
+
+pub data NotProposed { id: ClusterId }
+
+// All of this is saved before anything is sent, except what `restart` drops.
+pub type Coordinator {
+  // Every server there has ever been, with the cluster that it belongs in.
+  pub readonly roster: Map<Name, ClusterId>,
+  pub readonly stage: Stage = :idle,
+  // Oldest first. A plan that's neither here nor in `stage` is dead for good.
+  pub readonly applied: List<Frozen<Plan>> = [],
+  last_plan: ClusterId = 0,
+  ticks: Int = 0,
+}
+
+pub fn Coordinator.new(names: [Name]) -> Coordinator {
+  Coordinator { roster: Map.of(names, name => (name, ClusterId(0))) }
+}
+
+// The cluster that hasn't been replaced. No other can be recovered.
+pub fn Coordinator.cluster(self) -> ClusterId { @applied.last()?.id else 0 }
+
+pub fn Coordinator.enroll(edit self, name: Name, cluster: ClusterId) { @roster[name] = cluster }
+
+// Forgets a survey, and who has answered. An approval stands.
+pub fn Coordinator.restart(edit self) {
+  match @stage {
+    :surveying(_, _) => @stage = :idle
+    :approved(approved, _) => @stage = :approved(approved, Set())
+    :idle | :proposed(_) => {}
+  }
+}
+
+// The operator's actions
+
+// Cancels any plan that's still open.
+pub fn Coordinator.start_survey(edit self) -> Notice? {
+  notice = @cancel()
+  @stage = :surveying(@ticks + survey_ticks, Map())
+  notice
+}
+
+pub fn Coordinator.approve(edit self, id: ClusterId) {
+  :proposed(proposed) = @stage else fail NotProposed { id }
+  if proposed.id != id { fail NotProposed { id } }
+  @stage = :approved(proposed, Set())
+}
+
+// Returns none if no plan is open. Held survivors are released when they next ask.
+pub fn Coordinator.cancel(edit self) -> Notice? {
+  (:proposed(open) | :approved(open, _)) = @stage else return none
+  notice = Notice.canceled(open.id)
+  @stage = :idle
+  notice
+}
+
+// The protocol
+
+pub fn Coordinator.tick(edit self, edit outbox: Outbox) -> Notice? {
+  @ticks += 1
+  if @stage is :surveying(until, reports) and @ticks >= until {
+    return @finish_survey(@roster.filter_map((name, _) => reports.get(name)?.value))
+  }
+
+  if @ticks % retry_ticks == 0 { @send_orders(edit outbox) }
+  none
+}
+
+fn Coordinator.finish_survey(edit self, reports: [Report]) -> Notice {
+  @stage = :idle
+  drawn = plan.draw(@last_plan + 1, reports) catch reason { return :no_plan(reason) }
+  @last_plan = drawn.id
+  @stage = :proposed(Frozen.of(drawn))
+  :drawn(@last_plan)
+}
+
+fn Coordinator.send_orders(self, edit outbox: Outbox) {
+  match @stage {
+    // Those who've answered are asked again, so that the plan is as fresh as it can be.
+    :surveying(_, _) => for name, cluster in @roster {
+      if cluster == @cluster() { send(name, :survey, edit outbox) }
+    }
+    :approved(approved, holding) => for name in approved.voters() {
+      if not holding.has(name) { send(name, :hold(approved), edit outbox) }
+    }
+    :idle | :proposed(_) => {}
+  }
+}
+
+pub fn Coordinator.receive(edit self, from: Name, answer: Answer, edit outbox: Outbox) -> Notice? {
+  match answer {
+    :report(report) => if report.cluster == @cluster() and edit @stage is :surveying(_, reports) {
+      reports[from] = report
+    }
+    :holding(id) => return @note_holding(from, id, edit outbox)
+    :changed(id) => if @stage is :approved(approved, _) and approved.id == id {
+      @stage = :idle
+      return :refused(id, from)
+    }
+  }
+
+  none
+}
+
+fn Coordinator.note_holding(edit self, from: Name, id: ClusterId, edit outbox: Outbox) -> Notice? {
+  if edit @stage is :approved(approved, holding) and approved.id == id {
+    holding.add(from)
+    if not approved.survivors.all(survivor => holding.has(survivor.name)) { return none }
+    @apply(copy approved, edit outbox)
+    return :applied(id)
+  }
+
+  was_applied = @applied.any(past => past.id == id)
+  send(from, if was_applied { :install(id) } else { :release(id) }, edit outbox)
+  none
+}
+
+// This is the point of no return. A survivor that misses its order asks again.
+fn Coordinator.apply(edit self, approved: Frozen<Plan>, edit outbox: Outbox) {
+  @stage = :idle
+  @applied.push(approved)
+  for name in approved.voters() {
+    @roster[name] = approved.id
+    send(name, :install(approved.id), edit outbox)
+  }
+}
+
+fn send(to: Name, take order: Order, edit outbox: Outbox) {
+  outbox.push(Packet { from: coordinator_name, to, body: :order(order) })
+}
