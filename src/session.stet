@@ -3,7 +3,7 @@ import ./log { Name }
 import ./raft
 import ./script { Command, Mistake }
 import ./wording
-import ./world { Conditions, NoLeader, World }
+import ./world { Conditions, Obstacle, World }
 
 pub type Session { conditions: Conditions, world: World? = none }
 
@@ -15,7 +15,7 @@ pub fn Session.run(edit self, command: Command) -> Text {
     answer = obey(edit scene, command) catch refusal {
       match refusal {
         Mistake(mistake) => fail mistake
-        NoLeader(reason) => refused(wording.no_leader(reason))
+        Obstacle(reason) => refused(wording.obstacle(reason))
         raft.Refusal(:already_changing) => refused("a membership change is still under way")
         raft.Refusal(:not_leader) => panic("requests only go to a leader")
       }

@@ -1,8 +1,10 @@
 // Puts the simulation's values into words.
 import unicode
+import ./coordinator { Notice }
 import ./log { Entry, Membership, Name, Record }
+import ./plan { NoPlan }
 import ./raft { Disk, Role }
-import ./world { Event, NoLeader, World }
+import ./world { Event, Obstacle, World }
 
 pub fn names(list: [Name]) -> Text { list.join(" ") }
 
@@ -71,14 +73,37 @@ pub fn status(scene: World) -> Text {
 
 pub fn event(happened: Event) -> Text {
   match happened {
-    :elected(leader, term) => "{leader} is elected in term {term}"
-    :committed(leader, first, last) => "{leader} commits {entry_range(first, last)}"
+    :elected(leader, cluster, term) => "{leader} leads cluster {cluster} in term {term}"
+    :committed(leader, cluster, first, last) =>
+      "{leader} commits {entry_range(first, last)} in cluster {cluster}"
+    :held(name, id) => "{name} holds still for plan {id}"
+    :released(name) => "{name} is released"
+    :joined(name, cluster) => "{name} joins cluster {cluster}"
+    :notice(told) => notice(told)
   }
 }
 
-pub fn no_leader(reason: NoLeader) -> Text {
+fn notice(told: Notice) -> Text {
+  match told {
+    :drawn(id) => "plan {id} is drawn up"
+    :no_plan(reason) => "there's no plan: {no_plan(reason)}"
+    :applied(id) => "plan {id} is applied"
+    :refused(id, name) => "plan {id} is refused: {name} has changed since it was drawn up"
+    :canceled(id) => "plan {id} is canceled"
+  }
+}
+
+fn no_plan(reason: NoPlan) -> Text {
+  match reason {
+    :no_survivors => "no server of the current cluster answered"
+    :can_elect(name) => "the cluster isn't broken, since the survivors can elect {name}"
+    :contradiction(a, b) => "{a} and {b} disagree about a committed entry"
+  }
+}
+
+pub fn obstacle(reason: Obstacle) -> Text {
   match reason {
     :down(name) => "{name} is down"
-    :none_known(name) => "{name} can't reach a leader"
+    :no_leader(name) => "{name} can't reach a leader"
   }
 }

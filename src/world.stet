@@ -1,11 +1,13 @@
 // The simulation: servers that crash and restart, the network between them, and time in ticks.
 // It makes no decisions for the servers. The same seed and the same calls give the same run.
 import random
+import ./coordinator { Coordinator, Notice }
 import ./log { Entry, Log, Name, Term }
 import ./network { Network, Percent }
+import ./plan { ClusterId }
 import ./raft { BatchSize, Disk }
 import ./server { Server }
-import ./wire { Body, Outbox }
+import ./wire { Body, Outbox, coordinator_name }
 
 // Once a server has lost patience with its leader, it stands for election at one tick in this many.
 const eagerness_odds = 12
@@ -13,14 +15,21 @@ const eagerness_odds = 12
 pub data Conditions { seed: Int = 1, loss: Percent = 0, batch_size: BatchSize = 256 }
 
 // Something that a person watching would want to know.
-pub type Event = elected(leader: Name, term: Term) | committed(leader: Name, first: Int, last: Int)
+pub type Event =
+  | elected(leader: Name, cluster: ClusterId, term: Term)
+  | committed(leader: Name, cluster: ClusterId, first: Int, last: Int)
+  | held(Name, ClusterId)
+  | released(Name)
+  | joined(Name, ClusterId)
+  | notice(Notice)
 
-// Why a request didn't get to a leader.
-pub type NoLeader = down(Name) | none_known(Name)
+// Why a request didn't get to whoever could act on it.
+pub type Obstacle = down(Name) | no_leader(Name)
 
 pub type World {
   pub readonly now: Int = 0,
   pub readonly servers: Map<Name, Server>,
+  pub readonly coordinator: Coordinator,
   pub readonly down: Set<Name> = Set(),
   batch_size: BatchSize,
   network: Network<Body>,
@@ -36,6 +45,7 @@ pub fn World.new(names: [Name], conditions: Conditions) -> World {
   disk = Disk { log: Log.of([founding]), committed: 1 }
   var world = World {
     servers: Map.of(names, name => (name, Server(name, 0, disk, conditions.batch_size))),
+    coordinator: Coordinator(names),
     batch_size: conditions.batch_size,
     network: network.new(random.stream(conditions.seed, 0), conditions.loss),
     rng: random.stream(conditions.seed, 1),
@@ -52,7 +62,11 @@ pub fn World.tick(edit self) {
   @now += 1
   for packet in @network.tick() {
     if @down.has(packet.to) { continue }
-    @step(packet.to, (edit server, edit outbox) => server.receive(packet.body, edit outbox))
+    if packet.body is :answer(answer) {
+      @coordinate((edit node, edit outbox) => node.receive(packet.from, answer, edit outbox))
+    } else {
+      @step(packet.to, (edit server, edit outbox) => server.receive(packet.body, edit outbox))
+    }
   }
 
   for name in @servers.keys() {
@@ -60,6 +74,16 @@ pub fn World.tick(edit self) {
     is_eager = @rng.below(eagerness_odds) == 0
     @step(name, (edit server, edit outbox) => server.tick(is_eager, edit outbox))
   }
+
+  if not @down.has(coordinator_name) {
+    @coordinate((edit node, edit outbox) => node.tick(edit outbox))
+  }
+}
+
+fn World.coordinate(edit self, act: fn(edit Coordinator, edit Outbox) -> Notice?) {
+  var outbox: Outbox = []
+  if act(edit @coordinator, edit outbox) is some(notice) { @events.push((@now, :notice(notice))) }
+  for packet in take outbox { @network.send(packet) }
 }
 
 // Lets one server act, sends what it has to send, and notes what became of it.
@@ -73,10 +97,18 @@ fn World.step<E>(edit self, name: Name, act: fn(edit Server, edit Outbox) fails 
 }
 
 // As much of a server as it takes to tell what a step did.
-data Glance { is_leader: Bool, term: Term, committed: Size }
+data Glance {
+  cluster: ClusterId,
+  held_for: ClusterId?,
+  is_leader: Bool,
+  term: Term,
+  committed: Size,
+}
 
 fn glance(server: Server) -> Glance {
   Glance {
+    cluster: server.cluster,
+    held_for: if server.standing is :held(held) { held.id } else { none },
     is_leader: server.replica.role is :leader(_),
     term: server.replica.disk.term,
     committed: server.replica.disk.committed,
@@ -85,9 +117,18 @@ fn glance(server: Server) -> Glance {
 
 fn changes(name: Name, before: Glance, after: Glance) -> List<Event> {
   var events = List<Event>()
-  if after.is_leader and not before.is_leader { events.push(:elected(name, after.term)) }
+  if after.is_leader and not before.is_leader {
+    events.push(:elected(name, after.cluster, after.term))
+  }
+
   if before.is_leader and after.committed > before.committed {
-    events.push(:committed(name, before.committed + 1, after.committed))
+    events.push(:committed(name, after.cluster, before.committed + 1, after.committed))
+  }
+
+  if after.cluster != before.cluster {
+    events.push(:joined(name, after.cluster))
+  } else if after.held_for != before.held_for {
+    events.push(if after.held_for is some(id) { :held(name, id) } else { :released(name) })
   }
 
   events
@@ -95,9 +136,10 @@ fn changes(name: Name, before: Glance, after: Glance) -> List<Event> {
 
 // Faults
 
-// Stops a server. It keeps its disk and nothing else.
+// Stops a server or the coordinator. It keeps what it has saved, and nothing else.
 pub fn World.crash(edit self, name: Name) {
   @down.add(name)
+  if name == coordinator_name { return @coordinator.restart() }
   @step(name, (edit server, edit _outbox) => server.restart())
 }
 
@@ -115,10 +157,10 @@ pub fn World.server(self, name: Name) -> read Server {
 
 // The leader that a clerk who stands beside this server is sent to, and can reach.
 fn World.leader_via(self, name: Name) -> Name {
-  if @down.has(name) { fail NoLeader.down(name) }
-  leader = @server(name).replica.leader() else fail NoLeader.none_known(name)
+  if @down.has(name) { fail Obstacle.down(name) }
+  leader = @server(name).replica.leader() else fail Obstacle.no_leader(name)
   if not @network.connects(name, leader) or @server(leader).replica.leader() != leader {
-    fail NoLeader.none_known(name)
+    fail Obstacle.no_leader(name)
   }
 
   leader
@@ -138,8 +180,31 @@ pub fn World.change_voters(edit self, via: Name, voters: [Name]) -> Name {
   @step(leader, (edit server, edit _outbox) => server.change_voters(voters))
   cluster = @server(leader).cluster
   for name in voters {
-    if not @servers.has(name) { @servers[name] = Server(name, cluster, Disk {}, @batch_size) }
+    if @servers.has(name) { continue }
+    @servers[name] = Server(name, cluster, Disk {}, @batch_size)
+    @coordinator.enroll(name, cluster)
   }
 
   leader
+}
+
+// The operator's actions
+
+fn World.reach_coordinator(self) {
+  if @down.has(coordinator_name) { fail Obstacle.down(coordinator_name) }
+}
+
+pub fn World.start_survey(edit self) {
+  @reach_coordinator()
+  @coordinate((edit node, edit _outbox) => node.start_survey())
+}
+
+pub fn World.approve(edit self, id: ClusterId) {
+  @reach_coordinator()
+  @coordinator.approve(id)
+}
+
+pub fn World.cancel(edit self) {
+  @reach_coordinator()
+  @coordinate((edit node, edit _outbox) => node.cancel())
 }

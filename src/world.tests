@@ -1,35 +1,82 @@
 // Runs whole clusters through generated faults, while an auditor who sees every disk checks the
 // rules in NOTES.md after each tick.
+import ./plan { Report }
 
 const five: List<Name> = ["a", "b", "c", "d", "e"]
 
+// What the auditor has seen of one cluster.
+data Books {
+  members: Set<Name>,        // its founders, and the blank servers that were started for it
+  ledger: List<Entry> = [],  // all that any of them has known to be committed
+  leaders: Map<Term, Name> = Map(),
+}
+
 type Audit {
   world: World,
-  ledger: List<Entry> = [],  // all that any server has known to be committed
-  leaders: Map<Term, Name> = Map(),
+  books: Map<ClusterId, Books>,
+  // The survivors of each plan as they really were when it was drawn up, whatever they reported.
+  drawn: Map<ClusterId, List<Report>> = Map(),
+  approved: Set<ClusterId> = Set(),
+  notices: List<Notice> = [],
   writes: Int = 0,
 }
 
 fn Audit.new(seed: Int, loss: Percent) -> Audit {
   // With small batches, a follower is often part of the way through catching up.
-  Audit { world: World(five, Conditions { seed, loss, batch_size: 2 }) }
+  world = World(five, Conditions { seed, loss, batch_size: 2 })
+  Audit { world, books: Map.of_pairs([(ClusterId(0), Books { members: Set.of(five) })]) }
 }
 
 fn Audit.wait(edit self, ticks: Int) {
   for _ in 0..ticks {
     @world.tick()
-    @check()
+    for (_, event) in @world.take_events() {
+      if event is :notice(told) { @check_notice(told) }
+    }
+
+    for name, server in @world.servers {
+      edit books = @books.get(server.cluster) else panic("{name} joined a cluster without a plan")
+      books.check(server)
+    }
   }
 }
 
-fn Audit.check(edit self) {
-  for name, server in @world.servers {
-    disk = server.replica.disk
-    if server.replica.role is :leader(_) { expect @leaders.get_or_insert(disk.term, name) == name }
-    shared_size = min(disk.committed, @ledger.size)
-    expect disk.log.entries[..shared_size] == @ledger[..shared_size]
-    @ledger.extend(disk.log.entries[shared_size..disk.committed])
+fn Books.check(edit self, server: Server) {
+  (name, disk) = (server.replica.name, server.replica.disk)
+  expect @members.has(name) and @members.has(disk.voted_for else name)
+  match server.replica.role {
+    :follower(leader) => expect @members.has(leader else name)
+    :polling(voters) | :candidate(voters) => expect @members.has_all(voters)
+    :leader(followers) => {
+      expect @leaders.get_or_insert(disk.term, name) == name
+      expect followers.all((follower, progress) => progress.matched == 0 or @members.has(follower))
+    }
   }
+
+  shared_size = min(disk.committed, @ledger.size)
+  expect disk.log.entries[..shared_size] == @ledger[..shared_size]
+  @ledger.extend(disk.log.entries[shared_size..disk.committed])
+}
+
+fn Audit.check_notice(edit self, told: Notice) {
+  @notices.push(told)
+  if told is :drawn(id) and @world.coordinator.stage is :proposed(proposed) {
+    @drawn[id] = proposed.voters().map(name => @world.server(name).report())
+  }
+
+  :applied(id) = told else return
+  expect @approved.has(id)
+  var books = Books { members: Set() }
+  for was in @drawn.get(id) else panic("plan {id} was never drawn up") {
+    expect @world.server(was.name).report() == was
+    expect was.cluster == @books.keys().last()
+    books.members.add(was.name)
+
+    // The new ledger starts with what the survivors knew, so every member must go on to keep it.
+    if was.disk.committed > books.ledger.size { books.ledger = copy was.disk.committed_entries() }
+  }
+
+  @books[id] = books
 }
 
 // Returns the cargo if a leader took it.
@@ -40,48 +87,132 @@ fn Audit.write(edit self, via: Name) -> Text? {
   cargo
 }
 
-// Does one thing at random, and lets a little time pass.
-fn Audit.stir(edit self, edit rng: random.Rng) {
+fn Audit.change_voters(edit self, via: Name, voters: [Name]) {
+  blanks = voters.filter(name => not @world.servers.has(name))
+  leader = @world.change_voters(via, voters) catch _ { return }
+  edit books = @books.get(@world.server(leader).cluster) else panic("every cluster has books")
+  books.members.extend(blanks)
+}
+
+// Does one thing at random, and lets a little time pass. Servers that are `lost` stay down.
+fn Audit.stir(edit self, edit rng: random.Rng, lost: [Name]) {
   names = @world.servers.keys()
   name = names[rng.below(names.size)]
-  match rng.below(11) {
+  match rng.below(14) {
     0..=3 => _ = @write(name)
     4 => @world.crash(name)
-    5..=7 => @world.restart(name)
-    8 => @world.isolate(rng.sample(names, 1 + rng.below(3)))
-    9 => {
-      voters = rng.sample(names + ["s{names.size}"], 1 + rng.below(5))
-      _ = @world.change_voters(name, voters) catch _ {}
+    5..=7 => if not lost.has(name) { @world.restart(name) }
+    8 => @world.isolate(rng.sample(names + [coordinator_name], 1 + rng.below(3)))
+    9 | 10 => @world.heal()
+    11 => {
+      // It may well name servers of other clusters, which must then count for nothing.
+      @change_voters(name, rng.sample(names + ["s{names.size}"], 1 + rng.below(5)))
     }
-    else => @world.heal()
+    12 => @world.crash(coordinator_name)
+    else => @world.restart(coordinator_name)
   }
 
-  @wait(rng.below(20))
+  @wait(rng.below(15))
 }
 
-fn Audit.mend_everything(edit self) {
+fn Audit.mend(edit self, lost: [Name]) {
   @world.heal()
-  for name in @world.servers.keys() { @world.restart(name) }
+  for name in @world.servers.keys() + [coordinator_name] {
+    if not lost.has(name) { @world.restart(name) }
+  }
 }
 
-// Expects that a write is soon committed. It's tried again if its leader is deposed.
+fn Audit.survey(edit self) {
+  @world.start_survey() catch _ { return }
+  while @world.coordinator.stage is :surveying(_, _) { @wait(1) }
+}
+
+fn Audit.approve(edit self) {
+  :proposed(proposed) = copy @world.coordinator.stage else return
+  @world.approve(proposed.id) catch _ { return }
+  @approved.add(proposed.id)
+}
+
+// Loses some servers, and tries a recovery that anything may interrupt. Returns those it lost.
+fn Audit.flood(edit self, edit rng: random.Rng) -> List<Name> {
+  for _ in 0..rng.below(30) { @stir(edit rng, []) }
+  lost = rng.sample(@world.servers.keys(), 1 + rng.below(4))
+  if rng.chance(0.3) {
+    @world.isolate(lost)
+  } else {
+    for name in lost { @world.crash(name) }
+  }
+
+  @world.restart(coordinator_name)
+  @survey()
+
+  for _ in 0..rng.below(4) { @stir(edit rng, lost) }
+  if rng.chance(0.9) { @approve() }
+  for _ in 0..rng.below(6) { @stir(edit rng, lost) }
+  if rng.chance(0.1) {
+    @world.cancel() catch _ {}
+  }
+
+  lost
+}
+
+// Expects that the current cluster soon commits a write, given a recovery if it needs one.
 fn Audit.expect_progress(edit self) {
-  for _ in 0..30 {
+  for _ in 0..10 {
     taken = @world.servers.keys().filter_map(name => @write(name))
-    @wait(40)
-    if @ledger.any(entry => entry.record is :cargo(text) and taken.has(text)) { return }
+    @wait(100)
+    ledger = @books.values().last()?.ledger else []
+    if ledger.any(entry => entry.record is :cargo(text) and taken.has(text)) { return }
+    @survey()
+    @approve()
+    @wait(150)
   }
 
   panic("the cluster commits nothing")
+}
+
+// Expects that once all is mended, no recovery is left half done.
+fn Audit.expect_settled(edit self) {
+  @mend([])
+  @wait(300)
+  for name, server in @world.servers {
+    expect server.standing is not :held(_)
+    expect server.cluster
+      == @books.keys().last_where(id => @books.get(id)?.members.has(name) == true)
+  }
 }
 
 type Loss = Int where 0 <= it <= 25
 
 test "through any faults, servers agree on what's committed" (seed: Int, loss: Loss) {
   var audit = Audit(seed, loss), rng = random.new(seed)
-  for _ in 0..60 { audit.stir(edit rng) }
-  audit.mend_everything()
+  for _ in 0..80 { audit.stir(edit rng, []) }
+  audit.mend([])
   audit.expect_progress()
+  expect audit.books.size == 1
+}
+
+fn three_floods(seed: Int, loss: Percent) -> Audit {
+  var audit = Audit(seed, loss), rng = random.new(seed)
+  for _ in 0..3 { _ = audit.flood(edit rng) }
+  audit.expect_settled()
+  audit.expect_progress()
+  audit
+}
+
+test "through floods and interrupted recoveries, every rule holds" (seed: Int, loss: Loss) {
+  _ = three_floods(seed, loss)
+}
+
+test "those floods reach every way that a recovery can end" {
+  audits = List.filled_by(100, seed => three_floods(seed, 10))
+  notices = audits.flat_map(audit => audit.notices)
+  expect notices.count(told => told is :applied(_)) > 50
+  expect notices.count(told => told is :refused(_, _)) > 5
+  expect notices.count(told => told is :canceled(_)) > 5
+  expect notices.count(told => told is :no_plan(:can_elect(_))) > 5
+  expect not notices.any(told => told is :no_plan(:contradiction(_, _)))
+  expect audits.any(audit => audit.books.size > 2)
 }
 
 test "two of five commit nothing, and three do" {
@@ -89,11 +220,11 @@ test "two of five commit nothing, and three do" {
   audit.wait(40)
   for name in ["c", "d", "e"] { audit.world.crash(name) }
   expect audit.world.write("b", "tea") == ("a", 3)
-  expect audit.world.write("c", "rum") fails NoLeader.down("c")
+  expect audit.world.write("c", "rum") fails Obstacle.down("c")
   audit.wait(200)
-  expect audit.ledger.size == 2
+  expect audit.books.get(0)?.ledger.size == 2
 
   audit.world.restart("c")
   audit.wait(40)
-  expect audit.ledger.size == 3
+  expect audit.books.get(0)?.ledger.size == 3
 }
