@@ -32,6 +32,7 @@ pub type Coordinator {
   pub readonly stage: Stage = :idle,
   // Oldest first. A plan that's neither here nor in `stage` is dead for good.
   pub readonly applied: List<Frozen<Plan>> = [],
+  last_survey: Int = 0,
   last_plan: ClusterId = 0,
   ticks: Int = 0,
 }
@@ -59,6 +60,7 @@ pub fn Coordinator.restart(edit self) {
 // Cancels any plan that's still open.
 pub fn Coordinator.start_survey(edit self) -> Notice? {
   notice = @cancel()
+  @last_survey += 1
   @stage = :surveying(@ticks + survey_ticks, Map())
   notice
 }
@@ -101,7 +103,7 @@ fn Coordinator.send_orders(self, edit outbox: Outbox) {
   match @stage {
     // Those who've answered are asked again, so that the plan is as fresh as it can be.
     :surveying(_, _) => for name, cluster in @roster {
-      if cluster == @cluster() { send(name, :survey, edit outbox) }
+      if cluster == @cluster() { send(name, :survey(@last_survey), edit outbox) }
     }
     :approved(approved, holding) => for name in approved.voters() {
       if not holding.has(name) { send(name, :hold(approved), edit outbox) }
@@ -112,8 +114,10 @@ fn Coordinator.send_orders(self, edit outbox: Outbox) {
 
 pub fn Coordinator.receive(edit self, from: Name, answer: Answer, edit outbox: Outbox) -> Notice? {
   match answer {
-    :report(report) => if report.cluster == @cluster() and edit @stage is :surveying(_, reports) {
-      reports[from] = report
+    :report(survey, report) => {
+      // A late answer to an earlier survey may be from a server that has been lost since.
+      is_wanted = survey == @last_survey and report.cluster == @cluster()
+      if is_wanted and edit @stage is :surveying(_, reports) { reports[from] = report }
     }
     :holding(id) => return @note_holding(from, id, edit outbox)
     :changed(id) => if @stage is :approved(approved, _) and approved.id == id {

@@ -18,7 +18,7 @@ fn Coordinator.hear(edit self, from: Name, answer: Answer) -> (Notice?, List<(Na
 fn Coordinator.survey(edit self, names: [Name]) -> Notice? {
   _ = @start_survey()
   for name in names {
-    _ = @hear(name, :report(Frozen.of(report(name, disk_of_five(1, 1, [])))))
+    _ = @hear(name, :report(@last_survey, Frozen.of(report(name, disk_of_five(1, 1, [])))))
   }
 
   var outbox: Outbox = []

@@ -12,6 +12,21 @@ fn expect_ending(commands: Str, ending: Str) {
   })
 }
 
+// Expects that the script runs to its end, and prints these pieces in this order.
+fn expect_story(commands: Str, pieces: [Str]) {
+  with_tool(() => {
+    ran = run_command("", input: commands.replace("; ", "\n"))
+    expect (ran.exit_code, ran.stderr) == (0, "")
+    var rest = ran.stdout[..]
+    for piece in pieces {
+      expect rest.contains(piece)
+      rest = rest.cut_text(piece).1 else ""
+    }
+  })
+}
+
+const flooded = "servers a b c d e; wait; at a write tea; wait; crash c d e; at a write rum; wait"
+
 test "a write is replicated, and a minority's stays uncertain" with scenarios {
   expect_ending(
     "servers a b c; wait; at b write tea; wait; crash b c; at a write rum; at b write x; log a",
@@ -33,11 +48,11 @@ test "status lists each server" with scenarios {
     """
         Refused: c can't reach a leader.
       > status
-        server  state          term  entries  committed  voters
-        a       leader         1     2        2          a b c d
-        b       follower       1     2        2          a b c d
-        c       seeking votes  1     2        2          a b c d
-        d       down           1     2        2          a b c d
+        server  state          cluster  term  entries  committed  voters
+        a       leader         0        1     2        2          a b c d
+        b       follower       0        1     2        2          a b c d
+        c       seeking votes  0        1     2        2          a b c d
+        d       down           0        1     2        2          a b c d
       """,
   )
 }
@@ -54,6 +69,65 @@ test "voters can be added and removed, one change at a time" with scenarios {
         entry 4  term 1  (voters: a b f)           committed
       """,
   )
+}
+
+test "an approved plan restarts the cluster with the survivors' history" with scenarios {
+  expect_ending(
+    "{flooded}; plan; approve 1; wait; at b write salt; wait; log b",
+    """
+        entry 3  term 1  tea                  committed
+        entry 4  term 1  rum                  committed
+        entry 5  term 2  (voters: a b)        committed
+        entry 6  term 3  (a was elected)      committed
+        entry 7  term 3  salt                 committed
+      """,
+  )
+}
+
+test "a plan waits for its own approval, however long that takes" with scenarios {
+  expect_story(
+    "{flooded}; plan; approve 2; wait 5000; status; approve 1; wait; approve 1; cancel",
+    [
+      "Refused: plan 2 isn't waiting for approval.",
+      "Plan 1 is waiting for approval.",
+      "plan 1 is applied",
+      "Refused: plan 1 isn't waiting for approval.",
+      "Refused: no plan is open.",
+    ],
+  )
+}
+
+test "a write after the plan refuses it, and the next plan works" with scenarios {
+  expect_story(
+    "{flooded}; plan; at a write salt; crash a; restart a; approve 1; wait; plan; approve 2; wait; log b",
+    ["plan 1 is refused: a has changed since it was drawn up", "plan 2 is applied", "salt"],
+  )
+}
+
+test "a recovery that's stuck on a lost survivor can be canceled" with scenarios {
+  expect_story("{flooded}; plan; crash b; approve 1; wait until decided; cancel; wait; plan", [
+    "a holds still for plan 1",
+    "Plan 1 is approved, and is waiting for b.",
+    "plan 1 is canceled",
+    "a is released",
+    "Plan 2: replace cluster 0 with cluster 2, whose voters are a.",
+  ])
+}
+
+test "there's no plan for a working cluster, a silent one, or without a coordinator"
+    with scenarios {
+  expect_story("servers a b c; wait; crash c; plan; crash a b; plan; crash coordinator; plan", [
+    "there's no plan: the cluster isn't broken, since the survivors can elect a",
+    "there's no plan: no server of the current cluster answered",
+    "Refused: coordinator is down.",
+  ])
+}
+
+test "a plan names a half-finished membership change" with scenarios {
+  expect_story("{flooded}; at a voters a b f; wait; plan", [
+    "whose voters are a b f.",
+    "f has a half-finished membership change, which the plan drops: from a b c d e to a b f.",
+  ])
 }
 
 test "a mistake stops the script, and says where" with scenarios {

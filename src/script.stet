@@ -1,5 +1,7 @@
 // Reads the lines of a script. README.md lists the commands.
 import ./log { Name }
+import ./plan { ClusterId }
+import ./wire { coordinator_name }
 
 const default_wait_ticks = 100
 
@@ -8,6 +10,10 @@ pub type Command =
   | write(via: Name, cargo: Text)
   | change_voters(via: Name, voters: List<Name>)
   | wait(ticks: Int)
+  | wait_until_decided
+  | plan
+  | approve(ClusterId)
+  | cancel
   | crash(List<Name>)
   | restart(List<Name>)
   | isolate(List<Name>)
@@ -23,11 +29,15 @@ pub fn parse(line: Str) -> Command? {
   if line.is_blank() or line.trim().starts_with("#") { return none }
   words = line.words().list()
   match words {
-    ["servers", ..] => :servers(parse_names(words[1..]))
+    ["servers", ..] => :servers(parse_servers(words[1..]))
     ["at", via, "write", _, ..] => :write(parse_name(via), after_words(line, 3))
-    ["at", via, "voters", ..] => :change_voters(parse_name(via), parse_names(words[3..]))
+    ["at", via, "voters", ..] => :change_voters(parse_name(via), parse_servers(words[3..]))
     ["wait"] => :wait(default_wait_ticks)
     ["wait", ticks] => :wait(parse_number(ticks))
+    ["wait", "until", "decided"] => :wait_until_decided
+    ["plan"] => :plan
+    ["approve", id] => :approve(parse_number(id))
+    ["cancel"] => :cancel
     ["crash", ..] => :crash(parse_names(words[1..]))
     ["restart", ..] => :restart(parse_names(words[1..]))
     ["isolate", ..] => :isolate(parse_names(words[1..]))
@@ -67,4 +77,12 @@ fn parse_names(words: [Str]) -> List<Name> {
   }
 
   names.keys()
+}
+
+fn parse_servers(words: [Str]) -> List<Name> {
+  if words.has(coordinator_name) {
+    fail Mistake { message: "the coordinator can't be a server" }
+  }
+
+  parse_names(words)
 }

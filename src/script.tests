@@ -15,6 +15,8 @@ test mistake_in {
   "wait 99999999999999999999" => "'99999999999999999999' isn't a whole number, or is too large"
   "servers"                   => "name at least one server"
   "servers a b a"             => "a is named twice"
+  "at a voters coordinator"   => "the coordinator can't be a server"
+  "approve"                   => "can't understand 'approve'"
   "crash a, b"                => "'a,' isn't a name: use letters, digits, - and _"
   "at a write"                => "can't understand 'at a write'"
   "heal a"                    => "can't understand 'heal a'"

@@ -87,7 +87,9 @@ fn Server.post(self, take mails: List<Mail>, edit outbox: Outbox) {
 fn Server.obey(edit self, order: Order, edit outbox: Outbox) {
   match order {
     // A held server might be about to leave this cluster, so it reports once it knows.
-    :survey => if @standing is :active { @answer(:report(Frozen.of(@report())), edit outbox) }
+    :survey(number) => if @standing is :active {
+      @answer(:report(number, Frozen.of(@report())), edit outbox)
+    }
     :hold(proposed) => @hold(proposed, edit outbox)
     :install(id) => if @standing is :held(held) and held.id == id {
       @replica = @replica.with_disk(held.founding_disk())

@@ -25,7 +25,7 @@ const tea = Tip { term: 1, size: 2 }
 
 test "a survivor holds through a restart, and then joins the new cluster" {
   var server = survivor()
-  expect server.hear(:order(:survey)) == [:answer(:report(Frozen.of(server.report())))]
+  expect server.hear(:order(:survey(7))) == [:answer(:report(7, Frozen.of(server.report())))]
   expect server.hear(:order(:hold(plan_number(1)))) == [:answer(:holding(1))]
   server.restart()
 
@@ -59,7 +59,7 @@ test "a held server ignores the old cluster and other plans, until it's released
   _ = server.hear(:order(:hold(plan_number(2))))
   ignored = each(
     from_c(0, 9, :ask_vote(tea)),
-    :order(:survey),
+    :order(:survey(7)),
     :order(:hold(plan_number(1))),
     :order(:install(1)),
     :order(:release(1)),

@@ -1,9 +1,15 @@
 // Runs a script's commands on a world, and says what came of each.
+import ./briefing
+import ./coordinator { NotProposed }
 import ./log { Name }
 import ./raft
 import ./script { Command, Mistake }
+import ./wire { coordinator_name }
 import ./wording
 import ./world { Conditions, Obstacle, World }
+
+// A decision may never come, so `wait until decided` gives up after this long.
+const decision_ticks = 500
 
 pub type Session { conditions: Conditions, world: World? = none }
 
@@ -16,6 +22,7 @@ pub fn Session.run(edit self, command: Command) -> Text {
       match refusal {
         Mistake(mistake) => fail mistake
         Obstacle(reason) => refused(wording.obstacle(reason))
+        NotProposed(asked) => refused("plan {asked.id} isn't waiting for approval")
         raft.Refusal(:already_changing) => refused("a membership change is still under way")
         raft.Refusal(:not_leader) => panic("requests only go to a leader")
       }
@@ -44,6 +51,10 @@ fn obey(edit scene: World, command: Command) -> Text {
       return "  {leader} starts the change.\n"
     }
     :wait(ticks) => for _ in 0..ticks { scene.tick() }
+    :wait_until_decided => return wait_until_decided(edit scene)
+    :plan => return draw_up(edit scene)
+    :approve(id) => scene.approve(id)
+    :cancel => if not scene.cancel() { return refused("no plan is open") }
     :crash(names) => for name in all_known(scene, names) { scene.crash(name) }
     :restart(names) => for name in all_known(scene, names) { scene.restart(name) }
     :isolate(names) => scene.isolate(all_known(scene, names))
@@ -55,9 +66,28 @@ fn obey(edit scene: World, command: Command) -> Text {
   ""
 }
 
+fn draw_up(edit scene: World) -> Text {
+  scene.start_survey()
+  while scene.coordinator.stage is :surveying(_, _) { scene.tick() }
+  :proposed(proposed) = scene.coordinator.stage else return ""  // An event says why.
+  wording.indented(briefing.describe(proposed) + "To go ahead: approve {proposed.id}\n")
+}
+
+fn wait_until_decided(edit scene: World) -> Text {
+  for _ in 0..decision_ticks {
+    if scene.coordinator.stage is not :approved(_, _) { break }
+    scene.tick()
+  }
+
+  if scene.coordinator.stage is :idle { "" } else { wording.indented(wording.recovery(scene)) }
+}
+
 fn known(scene: World, name: Name) -> Name {
   if not scene.servers.has(name) { fail Mistake { message: "there's no server named {name}" } }
   name
 }
 
-fn all_known(scene: World, names: [Name]) -> List<Name> { names.map(name => known(scene, name)) }
+// The coordinator can crash and be cut off too.
+fn all_known(scene: World, names: [Name]) -> List<Name> {
+  names.map(name => if name == coordinator_name { copy name } else { known(scene, name) })
+}

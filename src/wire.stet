@@ -11,13 +11,13 @@ pub const coordinator_name: Name = "coordinator"
 pub const retry_ticks = 5
 
 pub type Order =
-  | survey
+  | survey(number: Int)
   | hold(Frozen<Plan>)  // Stop changing, provided that you're still as the plan describes you.
   | install(ClusterId)
   | release(ClusterId)
 
 pub type Answer =
-  | report(Frozen<Report>)
+  | report(survey: Int, Frozen<Report>)
   | holding(ClusterId)  // This also asks what became of the plan.
   | changed(ClusterId)
 

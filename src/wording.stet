@@ -4,14 +4,15 @@ import ./coordinator { Notice }
 import ./log { Entry, Membership, Name, Record }
 import ./plan { NoPlan }
 import ./raft { Disk, Role }
+import ./server { Server }
+import ./wire { coordinator_name }
 import ./world { Event, Obstacle, World }
 
 pub fn names(list: [Name]) -> Text { list.join(" ") }
 
-// A table whose lines are indented.
-pub fn columns(rows: [List<Text>]) -> Text {
-  unicode.format_table(rows, []).lines().map(line => "  {line}\n").join("")
-}
+pub fn indented(text: Str) -> Text { text.lines().map(line => "  {line}\n").join("") }
+
+pub fn columns(rows: [List<Text>]) -> Text { indented(unicode.format_table(rows, [])) }
 
 pub fn entry_range(first: Int, last: Int) -> Text {
   if first == last { "entry {first}" } else { "entries {first} to {last}" }
@@ -61,14 +62,35 @@ fn role(current: Role) -> Text {
   }
 }
 
+fn state(node: Server) -> Text {
+  match node.standing {
+    :active => role(node.replica.role)
+    :held(held) => "held for plan {held.id}"
+  }
+}
+
 pub fn status(scene: World) -> Text {
-  var rows: List<List<Text>> = [["server", "state"] + disk_headings]
-  for name, server in scene.servers {
-    state = if scene.down.has(name) { "down" } else { role(server.replica.role) }
-    rows.push([name, state] + disk_cells(server.replica.disk))
+  var rows: List<List<Text>> = [["server", "state", "cluster"] + disk_headings]
+  for name, node in scene.servers {
+    shown_state = if scene.down.has(name) { "down" } else { state(node) }
+    rows.push([name, shown_state, "{node.cluster}"] + disk_cells(node.replica.disk))
   }
 
-  columns(rows)
+  columns(rows) + indented(recovery(scene))
+}
+
+// Says what a recovery is waiting for, if anything.
+pub fn recovery(scene: World) -> Text {
+  if scene.down.has(coordinator_name) { return "The coordinator is down.\n" }
+  match scene.coordinator.stage {
+    :idle => ""
+    :surveying(_, _) => "A survey is under way.\n"
+    :proposed(proposed) => "Plan {proposed.id} is waiting for approval.\n"
+    :approved(approved, holding) => {
+      silent = approved.voters().filter(name => not holding.has(name))
+      "Plan {approved.id} is approved, and is waiting for {names(silent)}.\n"
+    }
+  }
 }
 
 pub fn event(happened: Event) -> Text {

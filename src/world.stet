@@ -204,7 +204,10 @@ pub fn World.approve(edit self, id: ClusterId) {
   @coordinator.approve(id)
 }
 
-pub fn World.cancel(edit self) {
+// Returns false if no plan was open.
+pub fn World.cancel(edit self) -> Bool {
   @reach_coordinator()
-  @coordinate((edit node, edit _outbox) => node.cancel())
+  notice = @coordinator.cancel() else return false
+  @events.push((@now, :notice(notice)))
+  true
 }

@@ -150,7 +150,7 @@ fn Audit.flood(edit self, edit rng: random.Rng) -> List<Name> {
   if rng.chance(0.9) { @approve() }
   for _ in 0..rng.below(6) { @stir(edit rng, lost) }
   if rng.chance(0.1) {
-    @world.cancel() catch _ {}
+    _ = @world.cancel() catch _ {}
   }
 
   lost
