@@ -22,6 +22,7 @@ pub type Notice =
   | applied(ClusterId)
   | refused(ClusterId, changed: Name)
   | canceled(ClusterId)
+  | handed_in(Name)
 
 pub data NotProposed { id: ClusterId }
 
@@ -32,6 +33,8 @@ pub type Coordinator {
   pub readonly stage: Stage = :idle,
   // Oldest first. A plan that's neither here nor in `stage` is dead for good.
   pub readonly applied: List<Frozen<Plan>> = [],
+  // The logs of the old members that came back, as they were when they were shut out.
+  pub readonly returned: Map<Name, Frozen<Report>> = Map(),
   last_survey: Int = 0,
   last_plan: ClusterId = 0,
   ticks: Int = 0,
@@ -100,6 +103,13 @@ fn Coordinator.finish_survey(edit self, reports: [Report]) -> Notice {
 }
 
 fn Coordinator.send_orders(self, edit outbox: Outbox) {
+  // An old member that never speaks up must be found too, since it may hold stranded entries.
+  for name, cluster in @roster {
+    if cluster < @cluster() and not @returned.has(name) {
+      send(name, :shut_out(@cluster()), edit outbox)
+    }
+  }
+
   match @stage {
     // Those who've answered are asked again, so that the plan is as fresh as it can be.
     :surveying(_, _) => for name, cluster in @roster {
@@ -123,6 +133,10 @@ pub fn Coordinator.receive(edit self, from: Name, answer: Answer, edit outbox: O
     :changed(id) => if @stage is :approved(approved, _) and approved.id == id {
       @stage = :idle
       return :refused(id, from)
+    }
+    :last_report(report) => if not @returned.has(from) {
+      @returned[from] = report
+      return :handed_in(from)
     }
   }
 

@@ -130,6 +130,27 @@ test "a plan names a half-finished membership change" with scenarios {
   ])
 }
 
+const recovered = "{flooded}; plan; approve 1; wait 200"
+
+test "an old member can't be made a voter, even to restore a majority" with scenarios {
+  expect_story(
+    "{recovered}; restart c d e; wait; at a voters a b c; crash b; wait; at a write salt; wait; log a",
+    [
+      "c is shut out",
+      "Refused: c belongs to another cluster, and can never vote in a's.",
+      "entry 7  term 3  salt                 uncertain",
+    ],
+  )
+}
+
+test "the new cluster shuts old members out without the coordinator's help" with scenarios {
+  expect_story("{recovered}; crash coordinator; restart c; wait; restart coordinator; wait", [
+    "c is shut out",
+    "> restart coordinator",
+    "c hands in its log",
+  ])
+}
+
 test "a mistake stops the script, and says where" with scenarios {
   with_tool(() => {
     expect run_command("", input: "# Hello\nservers a b\ncrash z\nstatus\n") == CommandResult {

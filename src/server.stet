@@ -10,6 +10,8 @@ pub type Standing =
   // It has promised the coordinator not to change. Only the coordinator can end that, and no
   // timeout may, since the other survivors may be in the new cluster already.
   | held(Frozen<Plan>)
+  // Its cluster was replaced without it. It keeps its log as evidence, and never takes part again.
+  | shut_out(by: ClusterId)
 
 // The cluster and the standing are saved along with the replica's disk, in one atomic write.
 pub type Server {
@@ -38,6 +40,7 @@ pub fn Server.tick(edit self, is_eager: Bool, edit outbox: Outbox) {
       @post(mails, edit outbox)
     }
     :held(held) => if @ticks % retry_ticks == 0 { @answer(:holding(held.id), edit outbox) }
+    :shut_out(_) => {}
   }
 }
 
@@ -70,6 +73,11 @@ pub fn Server.change_voters(edit self, voters: [Name]) {
 
 // Another cluster's mail never reaches the replica, however high its term.
 fn Server.receive_mail(edit self, cluster: ClusterId, mail: Mail, edit outbox: Outbox) {
+  newest = if @standing is :shut_out(by) { by } else { @cluster }
+  if cluster < newest {
+    outbox.push(Packet { from: @replica.name, to: mail.from, body: :order(:shut_out(newest)) })
+  }
+
   if @standing is not :active or cluster != @cluster { return }
   var mails = List<Mail>()
   @replica.receive(mail, edit mails)
@@ -97,12 +105,24 @@ fn Server.obey(edit self, order: Order, edit outbox: Outbox) {
       @standing = :active
     }
     :release(id) => if @standing is :held(held) and held.id == id { @standing = :active }
+    :shut_out(by) => @stand_down(by, edit outbox)
   }
+}
+
+fn Server.stand_down(edit self, by: ClusterId, edit outbox: Outbox) {
+  // A held server may be one of the new cluster's founders, which just hasn't heard yet.
+  if by <= @cluster or @standing is :held(_) { return }
+  @replica.restart()
+  @standing = :shut_out(by)
+  @answer(:last_report(Frozen.of(@report())), edit outbox)
 }
 
 fn Server.hold(edit self, proposed: Frozen<Plan>, edit outbox: Outbox) {
   if @standing is :held(_) { return }  // It's already asking the coordinator what to do.
-  if not proposed.survivors.has(@report()) { return @answer(:changed(proposed.id), edit outbox) }
+  if @standing is :shut_out(_) or not proposed.survivors.has(@report()) {
+    return @answer(:changed(proposed.id), edit outbox)
+  }
+
   @replica.restart()
   @standing = :held(proposed)
   @answer(:holding(proposed.id), edit outbox)

@@ -63,6 +63,7 @@ test "a held server ignores the old cluster and other plans, until it's released
     :order(:hold(plan_number(1))),
     :order(:install(1)),
     :order(:release(1)),
+    :order(:shut_out(2)),
   )
 
   expect server.hear(ignored) == []
@@ -80,4 +81,22 @@ test "no vote crosses between clusters, in either direction" {
   replies = server.hear(from_c(each(0, 2), 9, each(:ask_vote(tea), :poll(tea), :vote)))
   expect not replies.any(reply => reply is :raft(_, _))
   expect server.report() == before
+}
+
+test "a server of the new cluster tells an old member that it's shut out" {
+  var server = Server("a", 1, disk_of_five(1, 1, []), 8)
+  expect server.hear(from_c(0, 9, :ask_vote(tea))) == [:order(:shut_out(1))]
+  expect server.hear(:order(:shut_out(each(0, 1)))) == []
+  expect server.standing is :active
+}
+
+test "a server that's shut out hands in its log, passes the word on, and stays out" {
+  var server = survivor()
+  expect server.hear(:order(:shut_out(1))) == [:answer(:last_report(Frozen.of(server.report())))]
+  server.restart()
+  expect server.hear(from_c(0, 9, :ask_vote(tea))) == [:order(:shut_out(1))]
+  expect server.hear(from_c(1, 9, :ask_vote(tea))) == []
+  expect server.hear(:order(:hold(plan_number(2)))) == [:answer(:changed(2))]
+  expect server.hear(:order(each(:survey(7), :install(2), :release(2)))) == []
+  expect server.standing is :shut_out(1) and server.report() == survivor().report()
 }

@@ -47,7 +47,11 @@ fn obey(edit scene: World, command: Command) -> Text {
       return "  {leader} takes it as entry {number}.\n"
     }
     :change_voters(via, voters) => {
-      leader = scene.change_voters(known(scene, via), voters)
+      if outsider(scene, known(scene, via), voters) is some(name) {
+        return refused("{name} belongs to another cluster, and can never vote in {via}'s")
+      }
+
+      leader = scene.change_voters(via, voters)
       return "  {leader} starts the change.\n"
     }
     :wait(ticks) => for _ in 0..ticks { scene.tick() }
@@ -64,6 +68,12 @@ fn obey(edit scene: World, command: Command) -> Text {
   }
 
   ""
+}
+
+// A change that named such a server could wait for ever on a vote that never comes.
+fn outsider(scene: World, via: Name, voters: [Name]) -> Name? {
+  cluster = scene.server(via).cluster
+  voters.first_where(name => scene.coordinator.roster.get(name) is some(home) and home != cluster)
 }
 
 fn draw_up(edit scene: World) -> Text {

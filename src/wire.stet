@@ -15,11 +15,14 @@ pub type Order =
   | hold(Frozen<Plan>)  // Stop changing, provided that you're still as the plan describes you.
   | install(ClusterId)
   | release(ClusterId)
+  // This cluster has replaced all earlier ones. Any server that knows so may pass it on.
+  | shut_out(by: ClusterId)
 
 pub type Answer =
   | report(survey: Int, Frozen<Report>)
   | holding(ClusterId)  // This also asks what became of the plan.
   | changed(ClusterId)
+  | last_report(Frozen<Report>)  // from a server that has been shut out
 
 pub type Body = raft(ClusterId, Mail) | order(Order) | answer(Answer)
 

@@ -66,6 +66,7 @@ fn state(node: Server) -> Text {
   match node.standing {
     :active => role(node.replica.role)
     :held(held) => "held for plan {held.id}"
+    :shut_out(_) => "shut out"
   }
 }
 
@@ -101,6 +102,7 @@ pub fn event(happened: Event) -> Text {
     :held(name, id) => "{name} holds still for plan {id}"
     :released(name) => "{name} is released"
     :joined(name, cluster) => "{name} joins cluster {cluster}"
+    :shut_out(name) => "{name} is shut out"
     :notice(told) => notice(told)
   }
 }
@@ -112,6 +114,7 @@ fn notice(told: Notice) -> Text {
     :applied(id) => "plan {id} is applied"
     :refused(id, name) => "plan {id} is refused: {name} has changed since it was drawn up"
     :canceled(id) => "plan {id} is canceled"
+    :handed_in(name) => "{name} hands in its log"
   }
 }
 

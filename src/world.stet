@@ -21,6 +21,7 @@ pub type Event =
   | held(Name, ClusterId)
   | released(Name)
   | joined(Name, ClusterId)
+  | shut_out(Name)
   | notice(Notice)
 
 // Why a request didn't get to whoever could act on it.
@@ -100,6 +101,7 @@ fn World.step<E>(edit self, name: Name, act: fn(edit Server, edit Outbox) fails 
 data Glance {
   cluster: ClusterId,
   held_for: ClusterId?,
+  is_shut_out: Bool,
   is_leader: Bool,
   term: Term,
   committed: Size,
@@ -109,6 +111,7 @@ fn glance(server: Server) -> Glance {
   Glance {
     cluster: server.cluster,
     held_for: if server.standing is :held(held) { held.id } else { none },
+    is_shut_out: server.standing is :shut_out(_),
     is_leader: server.replica.role is :leader(_),
     term: server.replica.disk.term,
     committed: server.replica.disk.committed,
@@ -125,6 +128,7 @@ fn changes(name: Name, before: Glance, after: Glance) -> List<Event> {
     events.push(:committed(name, after.cluster, before.committed + 1, after.committed))
   }
 
+  if after.is_shut_out and not before.is_shut_out { events.push(:shut_out(name)) }
   if after.cluster != before.cluster {
     events.push(:joined(name, after.cluster))
   } else if after.held_for != before.held_for {

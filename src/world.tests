@@ -171,12 +171,14 @@ fn Audit.expect_progress(edit self) {
   panic("the cluster commits nothing")
 }
 
-// Expects that once all is mended, no recovery is left half done.
+// Expects that once all is mended, no recovery is left half done, and just the old members are out.
 fn Audit.expect_settled(edit self) {
   @mend([])
   @wait(300)
   for name, server in @world.servers {
-    expect server.standing is not :held(_)
+    is_old = server.cluster != @books.keys().last()
+    expect if is_old { server.standing is :shut_out(_) } else { server.standing is :active }
+    expect @world.coordinator.returned.has(name) == is_old
     expect server.cluster
       == @books.keys().last_where(id => @books.get(id)?.members.has(name) == true)
   }
