@@ -1,5 +1,6 @@
 // Runs whole clusters through generated faults, while an auditor who sees every disk checks the
 // rules in NOTES.md after each tick.
+import ./loss
 import ./plan { Report }
 
 const five: List<Name> = ["a", "b", "c", "d", "e"]
@@ -18,12 +19,13 @@ type Audit {
   drawn: Map<ClusterId, List<Report>> = Map(),
   approved: Set<ClusterId> = Set(),
   notices: List<Notice> = [],
+  stranded_fates: Set<loss.Fate> = Set(),
   writes: Int = 0,
 }
 
-fn Audit.new(seed: Int, loss: Percent) -> Audit {
+fn Audit.new(seed: Int, drops: Percent) -> Audit {
   // With small batches, a follower is often part of the way through catching up.
-  world = World(five, Conditions { seed, loss, batch_size: 2 })
+  world = World(five, Conditions { seed, loss: drops, batch_size: 2 })
   Audit { world, books: Map.of_pairs([(ClusterId(0), Books { members: Set.of(five) })]) }
 }
 
@@ -133,8 +135,8 @@ fn Audit.approve(edit self) {
   @approved.add(proposed.id)
 }
 
-// Loses some servers, and tries a recovery that anything may interrupt. Returns those it lost.
-fn Audit.flood(edit self, edit rng: random.Rng) -> List<Name> {
+// Loses some servers, and tries a recovery that anything may interrupt.
+fn Audit.flood(edit self, edit rng: random.Rng) {
   for _ in 0..rng.below(30) { @stir(edit rng, []) }
   lost = rng.sample(@world.servers.keys(), 1 + rng.below(4))
   if rng.chance(0.3) {
@@ -152,8 +154,6 @@ fn Audit.flood(edit self, edit rng: random.Rng) -> List<Name> {
   if rng.chance(0.1) {
     _ = @world.cancel() catch _ {}
   }
-
-  lost
 }
 
 // Expects that the current cluster soon commits a write, given a recovery if it needs one.
@@ -184,26 +184,59 @@ fn Audit.expect_settled(edit self) {
   }
 }
 
-type Loss = Int where 0 <= it <= 25
+// Expects that every loss report is true, and that it leaves out no committed entry unless it names
+// a server that holds it.
+fn Audit.expect_honest_reports(edit self) {
+  for applied in @world.coordinator.applied {
+    losses = loss.assess(applied, @world.coordinator)
+    ledger = @books.get(applied.replaces())?.ledger else panic("every cluster has books")
+    for at, entry in ledger {
+      is_listed = losses.stranded.any(found => (found.number, found.entry) == (at + 1, entry))
+      is_unheard =
+        losses.unheard.any(name => @world.server(name).replica.disk.log.entries.get(at) == entry)
+      if applied.history.get(at) == entry {
+        expect not is_listed
+      } else {
+        expect is_listed or is_unheard
+      }
+    }
 
-test "through any faults, servers agree on what's committed" (seed: Int, loss: Loss) {
-  var audit = Audit(seed, loss), rng = random.new(seed)
+    expect applied.history[..applied.known_committed] == ledger[..applied.known_committed]
+    @stranded_fates.extend(losses.stranded.map(found => found.fate))
+    for found in losses.uncertain + losses.stranded {
+      was_committed = ledger.get(found.number - 1) == found.entry
+      if found.fate is not :unknown or losses.unheard.is_empty() {
+        expect was_committed == (found.fate is :committed)
+      }
+    }
+  }
+}
+
+type Drops = Int where 0 <= it <= 25
+
+test "through any faults, servers agree on what's committed" (seed: Int, drops: Drops) {
+  var audit = Audit(seed, drops), rng = random.new(seed)
   for _ in 0..80 { audit.stir(edit rng, []) }
   audit.mend([])
   audit.expect_progress()
   expect audit.books.size == 1
 }
 
-fn three_floods(seed: Int, loss: Percent) -> Audit {
-  var audit = Audit(seed, loss), rng = random.new(seed)
-  for _ in 0..3 { _ = audit.flood(edit rng) }
+fn three_floods(seed: Int, drops: Percent) -> Audit {
+  var audit = Audit(seed, drops), rng = random.new(seed)
+  for _ in 0..3 {
+    audit.flood(edit rng)
+    audit.expect_honest_reports()
+  }
+
   audit.expect_settled()
+  audit.expect_honest_reports()
   audit.expect_progress()
   audit
 }
 
-test "through floods and interrupted recoveries, every rule holds" (seed: Int, loss: Loss) {
-  _ = three_floods(seed, loss)
+test "through floods and interrupted recoveries, every rule holds" (seed: Int, drops: Drops) {
+  _ = three_floods(seed, drops)
 }
 
 test "those floods reach every way that a recovery can end" {
@@ -215,6 +248,7 @@ test "those floods reach every way that a recovery can end" {
   expect notices.count(told => told is :no_plan(:can_elect(_))) > 5
   expect not notices.any(told => told is :no_plan(:contradiction(_, _)))
   expect audits.any(audit => audit.books.size > 2)
+  for fate in loss.Fate.all { expect audits.any(audit => audit.stranded_fates.has(fate)) }
 }
 
 test "two of five commit nothing, and three do" {
