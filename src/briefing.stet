@@ -1,9 +1,11 @@
-// What the operator reads before approving a plan.
+// What the operator reads: a plan before approving it, and the loss report afterward.
+import ./coordinator { Coordinator }
+import ./loss { Fate, Finding }
 import ./plan { Plan }
 import ./raft { Disk }
 import ./wording
 
-pub fn describe(proposed: Plan) -> Text {
+pub fn describe(proposed: Plan, coordinator: Coordinator) -> Text {
   var rows: List<List<Text>> = [["survivor"] + wording.disk_headings]
   for survivor in proposed.survivors {
     rows.push([survivor.name] + wording.disk_cells(survivor.disk))
@@ -22,7 +24,7 @@ pub fn describe(proposed: Plan) -> Text {
   }
 
   text.add("The best history is {proposed.source}'s log.\n")
-  text
+  text + losses(proposed, coordinator)
 }
 
 fn unfinished_change(disk: Disk) -> Text? {
@@ -33,5 +35,50 @@ fn unfinished_change(disk: Disk) -> Text? {
     } else {
       "to {wording.names(voters)}"
     }
+  }
+}
+
+// Covers every recovery so far, oldest first.
+pub fn loss_report(coordinator: Coordinator) -> Text {
+  if coordinator.applied.is_empty() { return "No plan has been applied.\n" }
+  var text = ""
+  for applied in coordinator.applied {
+    text.add("Loss report: cluster {applied.id} replaced cluster {applied.replaces()}.\n")
+    text.add(losses(applied, coordinator))
+  }
+
+  text
+}
+
+fn losses(recovery: Plan, coordinator: Coordinator) -> Text {
+  found = loss.assess(recovery, coordinator)
+  known = recovery.known_committed
+  known_range: Text = if known == 0 { "none" } else { wording.entry_range(1, known) }
+  var text = "Known committed, and kept: {known_range}.\n"
+  text.add(findings("Uncertain, and kept", found.uncertain))
+  text.add(findings("Stranded, and not kept", found.stranded))
+  if found.unheard.is_empty() {
+    return text + "Every old server has reported, so no other committed entry is lost.\n"
+  }
+
+  text.add("Not heard from: {wording.names(found.unheard)}.\n")
+  text + "May have been lost: anything from entry {known + 1} on that only they hold.\n"
+}
+
+fn findings(heading: Str, list: [Finding]) -> Text {
+  if list.is_empty() { return "{heading}: none.\n" }
+  "{heading}:\n{wording.columns(list.map(finding_cells))}"
+}
+
+fn finding_cells(found: Finding) -> List<Text> {
+  holders = "on {wording.names(found.holders)}"
+  wording.entry_cells(found.number, found.entry) + [verdict(found.fate), holders]
+}
+
+fn verdict(fate: Fate) -> Text {
+  match fate {
+    :committed => "was committed"
+    :never_committed => "was never committed"
+    :unknown => "may have been committed"
   }
 }

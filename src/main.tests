@@ -1,6 +1,9 @@
 // These tests run the real main on a simulated machine.
 import server/scenarios { CommandResult, run_command }
 
+const examples = embed "../examples/"
+const transcripts = embed "../test/expected/"
+
 fn with_tool(scene: fn()) { scenarios.run(main, autostart: false, files: [], scene) }
 
 // Expects that the script runs to its end, and that the last thing it prints is `ending`.
@@ -148,6 +151,34 @@ test "the new cluster shuts old members out without the coordinator's help" with
     "c is shut out",
     "> restart coordinator",
     "c hands in its log",
+  ])
+}
+
+test "each example prints its transcript" with scenarios {
+  (name, commands) = examples[each(0..examples.size)]
+  (_, transcript) = transcripts.first_where(file => file.0 == name) else panic("{name} has none")
+  with_tool(() => {
+    expect run_command("", input: commands.utf8_lossy())
+      == CommandResult { stdout: transcript.utf8_lossy() }
+  })
+}
+
+test "an uncertain entry is settled when the servers that knew come back" with scenarios {
+  expect_story("{recovered}; report; restart c d e; wait; report", [
+    "entry 4  term 1  rum  may have been committed  on a b",
+    "Not heard from: c d e.",
+    "entry 4  term 1  rum  was never committed  on a b",
+    "Every old server has reported",
+  ])
+}
+
+test "each recovery has a report of its own" with scenarios {
+  expect_story("{flooded}; report; plan; approve 1; wait; crash b; plan; approve 2; wait; report", [
+    "No plan has been applied.",
+    "Loss report: cluster 1 replaced cluster 0.",
+    "Not heard from: c d e.",
+    "Loss report: cluster 2 replaced cluster 1.",
+    "Not heard from: b.",
   ])
 }
 

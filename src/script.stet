@@ -14,6 +14,7 @@ pub type Command =
   | plan
   | approve(ClusterId)
   | cancel
+  | report
   | crash(List<Name>)
   | restart(List<Name>)
   | isolate(List<Name>)
@@ -38,6 +39,7 @@ pub fn parse(line: Str) -> Command? {
     ["plan"] => :plan
     ["approve", id] => :approve(parse_number(id))
     ["cancel"] => :cancel
+    ["report"] => :report
     ["crash", ..] => :crash(parse_names(words[1..]))
     ["restart", ..] => :restart(parse_names(words[1..]))
     ["isolate", ..] => :isolate(parse_names(words[1..]))

@@ -59,6 +59,10 @@ fn obey(edit scene: World, command: Command) -> Text {
     :plan => return draw_up(edit scene)
     :approve(id) => scene.approve(id)
     :cancel => if not scene.cancel() { return refused("no plan is open") }
+    :report => {
+      scene.reach_coordinator()
+      return wording.indented(briefing.loss_report(scene.coordinator))
+    }
     :crash(names) => for name in all_known(scene, names) { scene.crash(name) }
     :restart(names) => for name in all_known(scene, names) { scene.restart(name) }
     :isolate(names) => scene.isolate(all_known(scene, names))
@@ -80,7 +84,9 @@ fn draw_up(edit scene: World) -> Text {
   scene.start_survey()
   while scene.coordinator.stage is :surveying(_, _) { scene.tick() }
   :proposed(proposed) = scene.coordinator.stage else return ""  // An event says why.
-  wording.indented(briefing.describe(proposed) + "To go ahead: approve {proposed.id}\n")
+  wording.indented(
+    briefing.describe(proposed, scene.coordinator) + "To go ahead: approve {proposed.id}\n"
+  )
 }
 
 fn wait_until_decided(edit scene: World) -> Text {

@@ -194,7 +194,7 @@ pub fn World.change_voters(edit self, via: Name, voters: [Name]) -> Name {
 
 // The operator's actions
 
-fn World.reach_coordinator(self) {
+pub fn World.reach_coordinator(self) {
   if @down.has(coordinator_name) { fail Obstacle.down(coordinator_name) }
 }
 
