@@ -48,6 +48,11 @@ pub type Replica {
   quiet_ticks: Int = 0,
   batch_size: BatchSize,  // the most entries in one message
 }
+  // What a server knows to be committed is never changed or forgotten.
+  claim every method {
+    @disk.committed_entries().starts_with((old @disk).committed_entries())
+  }
+  claim every method { @name == old @name }
 
 pub type Refusal = not_leader | already_changing
 

@@ -20,6 +20,27 @@ pub type Server {
   pub readonly replica: Replica,
   ticks: Int = 0,
 }
+  // A held server is exactly as its plan describes it.
+  claim if @standing is :held(held) {
+    held.survivors.has(Report { name: @replica.name, cluster: @cluster, disk: @replica.disk })
+  }
+  // It only changes cluster under a plan that it was held for, and that describes it as it was.
+  claim every method {
+    @cluster == old @cluster
+      or (old @standing is :held(held)
+        and held.id == @cluster
+        and held.survivors.has((old self).report()))
+  }
+  // It keeps all that it knows to be committed, even as it changes cluster.
+  claim every method {
+    @replica.disk.committed_entries().starts_with((old @replica).disk.committed_entries())
+  }
+  // Once it's shut out, it stays out, and its log stays as it was.
+  claim every method {
+    if old @standing is :shut_out(_) {
+      @standing is :shut_out(_) and @report() == (old self).report()
+    }
+  }
 
 pub fn Server.new(name: Name, cluster: ClusterId, disk: Disk, batch_size: BatchSize) -> Server {
   Server { cluster, replica: Replica(name, disk, batch_size) }
@@ -32,6 +53,8 @@ pub fn Server.report(self) -> Report {
 pub fn Server.restart(edit self) { @replica.restart() }
 
 pub fn Server.tick(edit self, is_eager: Bool, edit outbox: Outbox) {
+  claim if is_all_stamped(old outbox, @cluster) { is_all_stamped(outbox, @cluster) }
+
   @ticks += 1
   match @standing {
     :active => {
@@ -45,6 +68,22 @@ pub fn Server.tick(edit self, is_eager: Bool, edit outbox: Outbox) {
 }
 
 pub fn Server.receive(edit self, body: Body, edit outbox: Outbox) {
+  // No vote crosses between clusters: another's mail is neither counted nor answered in kind.
+  claim if body is :raft(cluster, _) and cluster != old @cluster {
+    identical(self, old self) and raft_packets(outbox) == raft_packets(old outbox)
+  }
+
+  claim if is_all_stamped(old outbox, @cluster) { is_all_stamped(outbox, @cluster) }
+
+  // An active server holds for a plan if it's just as the plan describes it, and otherwise says so.
+  claim if body is :order(:hold(proposed)) and old @standing is :active {
+    if proposed.survivors.has((old self).report()) {
+      @standing == :held(proposed)
+    } else {
+      @standing is :active and outbox.last()?.body == :answer(:changed(proposed.id))
+    }
+  }
+
   match body {
     :raft(cluster, mail) => @receive_mail(cluster, mail, edit outbox)
     :order(order) => @obey(order, edit outbox)
@@ -52,9 +91,22 @@ pub fn Server.receive(edit self, body: Body, edit outbox: Outbox) {
   }
 }
 
+spec fn raft_packets(outbox: [Packet<Body>]) -> Int {
+  outbox.count(packet => packet.body is :raft(_, _))
+}
+
+// A server's mail always bears its own cluster's number.
+spec fn is_all_stamped(outbox: [Packet<Body>], cluster: ClusterId) -> Bool {
+  every packet in outbox {
+    if packet.body is :raft(stamp, _) { stamp == cluster }
+  }
+}
+
 // Everyday work
 
 pub fn Server.start_poll(edit self, edit outbox: Outbox) {
+  claim if is_all_stamped(old outbox, @cluster) { is_all_stamped(outbox, @cluster) }
+
   if @standing is not :active { return }
   var mails = List<Mail>()
   @replica.start_poll(edit mails)
