@@ -4,7 +4,7 @@
 import ./log { Name }
 import ./network { Packet }
 import ./plan { ClusterId, NoPlan, Plan, Report }
-import ./wire { Answer, Order, Outbox, coordinator_name, retry_ticks }
+import ./wire { Answer, Body, Order, Outbox, coordinator_name, retry_ticks }
 
 // A server that doesn't answer in this time is taken to be lost.
 const survey_ticks = 100
@@ -39,6 +39,22 @@ pub type Coordinator {
   last_plan: ClusterId = 0,
   ticks: Int = 0,
 }
+  // Only an approved plan is applied, and that's never undone.
+  claim every method {
+    @applied == old @applied
+      or (old @stage is :approved(open, _) and @applied == old @applied + [open])
+  }
+  // Only the operator approves.
+  claim every method except [approve] {
+    if @stage is :approved(open, _) { old @stage is :approved(before, _) and open == before }
+  }
+  // A number is never reused, so a plan that was refused or canceled can't come back.
+  claim every method { @last_plan >= old @last_plan }
+  claim every method {
+    if @stage is :proposed(open) and @stage != old @stage { old @last_plan < open.id <= @last_plan }
+  }
+  // Only the survivors' answers can complete a plan.
+  claim every method except [receive, note_holding, apply] { @applied == old @applied }
 
 pub fn Coordinator.new(names: [Name]) -> Coordinator {
   Coordinator { roster: Map.of(names, name => (name, ClusterId(0))) }
@@ -69,6 +85,12 @@ pub fn Coordinator.start_survey(edit self) -> Notice? {
 }
 
 pub fn Coordinator.approve(edit self, id: ClusterId) {
+  claim if old @stage is :proposed(open) and open.id == id {
+    succeeds and @stage is :approved(approved, holding) and approved == open and holding.is_empty()
+  } else {
+    fails and identical(self, old self)
+  }
+
   :proposed(proposed) = @stage else fail NotProposed { id }
   if proposed.id != id { fail NotProposed { id } }
   @stage = :approved(proposed, Set())
@@ -84,7 +106,18 @@ pub fn Coordinator.cancel(edit self) -> Notice? {
 
 // The protocol
 
+// No survivor is told to join a cluster unless its plan has been applied.
+spec fn installs_only(outbox: [Packet<Body>], applied: [Frozen<Plan>]) -> Bool {
+  every packet in outbox {
+    if packet.body is :order(:install(id)) {
+      any past in applied { past.id == id }
+    }
+  }
+}
+
 pub fn Coordinator.tick(edit self, edit outbox: Outbox) -> Notice? {
+  claim if installs_only(old outbox, old @applied) { installs_only(outbox, @applied) }
+
   @ticks += 1
   if @stage is :surveying(until, reports) and @ticks >= until {
     return @finish_survey(@roster.filter_map((name, _) => reports.get(name)?.value))
@@ -123,6 +156,17 @@ fn Coordinator.send_orders(self, edit outbox: Outbox) {
 }
 
 pub fn Coordinator.receive(edit self, from: Name, answer: Answer, edit outbox: Outbox) -> Notice? {
+  claim if installs_only(old outbox, old @applied) { installs_only(outbox, @applied) }
+
+  // A plan is applied when, and only when, the last of its survivors says that it's holding.
+  claim (@applied != old @applied)
+    == (old @stage is :approved(open, holding)
+      and answer == :holding(open.id)
+      and every survivor in open.survivors { survivor.name == from or holding.has(survivor.name) })
+
+  // One survivor that has changed ends it.
+  claim if old @stage is :approved(open, _) and answer == :changed(open.id) { @stage is :idle }
+
   match answer {
     :report(survey, report) => {
       // A late answer to an earlier survey may be from a server that has been lost since.
@@ -158,6 +202,8 @@ fn Coordinator.note_holding(edit self, from: Name, id: ClusterId, edit outbox: O
 
 // This is the point of no return. A survivor that misses its order asks again.
 fn Coordinator.apply(edit self, approved: Frozen<Plan>, edit outbox: Outbox) {
+  proved require @stage is :approved(open, _) and open == approved
+
   @stage = :idle
   @applied.push(approved)
   for name in approved.voters() {

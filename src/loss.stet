@@ -16,17 +16,25 @@ pub data Losses {
 }
 
 pub fn assess(recovery: Plan, coordinator: Coordinator) -> Losses {
-  var witnesses = copy recovery.survivors, unheard = List<Name>()
-  voters = Set.of(recovery.voters())
-  for name, cluster in coordinator.roster {
-    if cluster != recovery.replaces() or voters.has(name) { continue }
-    if coordinator.returned.get(name) is some(report) {
-      witnesses.push(report.value)
-    } else {
-      unheard.push(name)
+  // Every entry of a survivor, or of an old member that came back, is either kept or listed,
+  // and every other old member is named.
+  claim every survivor in recovery.survivors {
+    accounts_for(survivor, recovery.history, result.stranded)
+  }
+
+  claim every name, cluster in coordinator.roster {
+    if cluster == recovery.replaces() and not recovery.voters().has(name) {
+      match coordinator.returned.get(name) {
+        some(report) => accounts_for(report.value, recovery.history, result.stranded)
+        none => result.unheard.has(name)
+      }
     }
   }
 
+  // Nothing that's kept is called stranded.
+  claim every found in result.stranded { recovery.history.get(found.number - 1) != found.entry }
+
+  (witnesses, unheard) = call_witnesses(recovery, coordinator)
   surest = witnesses.max_by(witness => witness.disk.committed) else panic("a plan has a survivor")
   known = copy surest.disk.committed_entries()
   evidence = Evidence { witnesses, known, is_complete: unheard.is_empty() }
@@ -36,21 +44,86 @@ pub fn assess(recovery: Plan, coordinator: Coordinator) -> Losses {
     uncertain.push(evidence.examine(at, recovery.history[at]))
   }
 
-  stranded = find_stranded(recovery.history, evidence.witnesses)
-    .map(((at, entry)) => evidence.examine(at, entry))
+  places = find_stranded(recovery.history, evidence.witnesses)
+  var stranded = List<Finding>()
+  for done, (at, entry) in places {
+    invariant stranded.size == done
+    invariant every i in 0..done {
+      stranded[i].number == places[i].0 + 1 and stranded[i].entry == places[i].1
+    }
+
+    stranded.push(evidence.examine(at, entry))
+  }
+
   Losses { uncertain, stranded, unheard }
+}
+
+// Returns the reports of the old cluster's servers, and the names of those that have made none.
+fn call_witnesses(recovery: Plan, coordinator: Coordinator) -> (List<Report>, List<Name>) {
+  claim every survivor in recovery.survivors { result.0.has(survivor) }
+  claim every name, cluster in coordinator.roster {
+    if cluster == recovery.replaces() and not recovery.voters().has(name) {
+      match coordinator.returned.get(name) {
+        some(report) => result.0.has(report.value)
+        none => result.1.has(name)
+      }
+    }
+  }
+
+  var witnesses = copy recovery.survivors, unheard = List<Name>()
+  voters = recovery.voters()
+  for name, cluster in coordinator.roster {
+    if cluster != recovery.replaces() or voters.has(name) { continue }
+    match coordinator.returned.get(name) {
+      some(report) => witnesses.push(report.value)
+      none => unheard.push(name)
+    }
+  }
+
+  (witnesses, unheard)
+}
+
+spec fn accounts_for(witness: Report, history: [Entry], stranded: [Finding]) -> Bool {
+  every at, entry in witness.disk.log.entries {
+    history.get(at) == entry
+      or any found in stranded { found.number == at + 1 and found.entry == entry }
+  }
 }
 
 // Returns each entry that a witness holds and the history doesn't, with its position, in order.
 fn find_stranded(history: [Entry], witnesses: [Report]) -> List<(Size, Entry)> {
-  var found = Set<(Size, Entry)>()
-  for witness in witnesses {
-    for at, entry in witness.disk.log.entries {
-      if history.get(at) != entry { found.add((at, entry)) }
+  claim every witness in witnesses {
+    every at, entry in witness.disk.log.entries {
+      history.get(at) == entry or result.has((at, entry))
     }
   }
 
+  claim every pair in result { history.get(pair.0) != pair.1 }
+
+  var found = Set<(Size, Entry)>()
+  for done, witness in witnesses {
+    invariant every earlier in witnesses[..done] {
+      every at, entry in earlier.disk.log.entries {
+        history.get(at) == entry or found.has((at, entry))
+      }
+    }
+
+    invariant every pair in found { history.get(pair.0) != pair.1 }
+
+    add_stranded(history, witness.disk.log.entries, edit found)
+  }
+
   found.keys().sorted_by(((at, entry)) => (at, entry.term))
+}
+
+fn add_stranded(history: [Entry], entries: [Entry], edit found: Set<(Size, Entry)>) {
+  claim every at, entry in entries { history.get(at) == entry or found.has((at, entry)) }
+  claim every pair in old found { found.has(pair) }
+  claim every pair in found { (old found).has(pair) or history.get(pair.0) != pair.1 }
+
+  for at, entry in entries {
+    if history.get(at) != entry { found.add((at, entry)) }
+  }
 }
 
 data Evidence {
@@ -60,6 +133,8 @@ data Evidence {
 }
 
 fn Evidence.examine(self, at: Size, entry: Entry) -> Finding {
+  claim result.number == at + 1 and result.entry == entry
+
   var holders = List<Name>()
   for witness in @witnesses {
     if witness.disk.log.entries.get(at) == entry { holders.push(witness.name) }
