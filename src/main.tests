@@ -182,6 +182,13 @@ test "each recovery has a report of its own" with scenarios {
   ])
 }
 
+test "old members get no plan, even if the whole new cluster is lost" with scenarios {
+  expect_story("{recovered}; crash a b; restart c d e; plan", [
+    "c is shut out",
+    "there's no plan: no server of the current cluster answered",
+  ])
+}
+
 test "a mistake stops the script, and says where" with scenarios {
   with_tool(() => {
     expect run_command("", input: "# Hello\nservers a b\ncrash z\nstatus\n") == CommandResult {

@@ -34,6 +34,19 @@ pub type NoPlan =
 pub fn draw(id: ClusterId, reports: [Report]) -> Plan {
   claim if succeeds { result.id == id and result.survivors == reports }
 
+  // The history is a survivor's log, and the most up to date of those that keep what's committed.
+  claim if succeeds {
+    any source in reports {
+      source.name == result.source
+        and source.disk.log.entries == result.history
+        and every rival in reports {
+          if rival.disk.log.entries.starts_with(result.history[..result.known_committed]) {
+            rival.disk.log.tip() <= source.disk.log.tip()
+          }
+        }
+    }
+  }
+
   surest = reports.max_by(report => report.disk.committed) else fail NoPlan.no_survivors
   known = surest.disk.committed_entries()
   for report in reports {
@@ -49,7 +62,12 @@ pub fn draw(id: ClusterId, reports: [Report]) -> Plan {
   // Raft's own choice, the most up-to-date log, isn't enough. A survivor that was still catching
   // up may know that an old term's entry is committed, while another holds a later term's rival.
   var best = copy surest
-  for report in reports {
+  for done, report in reports {
+    invariant reports.has(best) and best.disk.log.entries.starts_with(known)
+    invariant every rival in reports[..done] {
+      if rival.disk.log.entries.starts_with(known) { rival.disk.log.tip() <= best.disk.log.tip() }
+    }
+
     if report.disk.log.tip() > best.disk.log.tip() and report.disk.log.entries.starts_with(known) {
       best = report
     }

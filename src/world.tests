@@ -117,11 +117,9 @@ fn Audit.stir(edit self, edit rng: random.Rng, lost: [Name]) {
   @wait(rng.below(15))
 }
 
-fn Audit.mend(edit self, lost: [Name]) {
+fn Audit.mend(edit self) {
   @world.heal()
-  for name in @world.servers.keys() + [coordinator_name] {
-    if not lost.has(name) { @world.restart(name) }
-  }
+  for name in @world.servers.keys() + [coordinator_name] { @world.restart(name) }
 }
 
 fn Audit.survey(edit self) {
@@ -173,7 +171,7 @@ fn Audit.expect_progress(edit self) {
 
 // Expects that once all is mended, no recovery is left half done, and just the old members are out.
 fn Audit.expect_settled(edit self) {
-  @mend([])
+  @mend()
   @wait(300)
   for name, server in @world.servers {
     is_old = server.cluster != @books.keys().last()
@@ -217,7 +215,7 @@ type Drops = Int where 0 <= it <= 25
 test "through any faults, servers agree on what's committed" (seed: Int, drops: Drops) {
   var audit = Audit(seed, drops), rng = random.new(seed)
   for _ in 0..80 { audit.stir(edit rng, []) }
-  audit.mend([])
+  audit.mend()
   audit.expect_progress()
   expect audit.books.size == 1
 }
@@ -249,6 +247,56 @@ test "those floods reach every way that a recovery can end" {
   expect not notices.any(told => told is :no_plan(:contradiction(_, _)))
   expect audits.any(audit => audit.books.size > 2)
   for fate in loss.Fate.all { expect audits.any(audit => audit.stranded_fates.has(fate)) }
+}
+
+fn lose_some_for_good(seed: Int, drops: Percent) {
+  var audit = Audit(seed, drops), rng = random.new(seed)
+  audit.flood(edit rng)
+  audit.mend()
+  audit.wait(rng.below(20))
+
+  members = audit.books.values().last()?.members.keys() else panic("there's always a cluster")
+  left = rng.sample(members, 1 + rng.below(members.size))
+  for name in audit.world.servers.keys() {
+    if not left.has(name) { audit.world.crash(name) }
+  }
+
+  // Answers that are still on their way may complete a plan, and make old members of all who're
+  // left.
+  audit.wait(10)
+  if audit.books.values().last()?.members.has_any(Set.of(left)) == true {
+    audit.expect_progress()
+  } else {
+    audit.survey()
+    expect audit.notices.has(:no_plan(:no_survivors))
+  }
+
+  audit.expect_honest_reports()
+}
+
+test "whichever members are left for good, they get going again" (seed: Int, drops: Drops) {
+  lose_some_for_good(seed, drops)
+}
+
+test "a plan may be applied just as all of its founders are lost" { lose_some_for_good(0, 21) }
+
+// A recovery takes a few ticks once it's approved, so this covers every moment of one.
+test "a crash of any node, at any moment of a recovery, only delays it" {
+  var audit = Audit(1, 0)
+  audit.wait(40)
+  for name in ["c", "d", "e"] { audit.world.crash(name) }
+  _ = audit.write("a")
+  audit.survey()
+  audit.approve()
+  audit.wait(each(0..16))
+
+  victims: List<Name> = each(["a"], ["b"], [coordinator_name], ["a", "b", coordinator_name])
+  for name in victims { audit.world.crash(name) }
+  audit.wait(each(0, 50))
+  for name in victims { audit.world.restart(name) }
+  audit.wait(50)
+  expect audit.world.server("a").cluster == 1 and audit.world.server("b").cluster == 1
+  audit.expect_settled()
 }
 
 test "two of five commit nothing, and three do" {
