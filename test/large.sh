@@ -1,0 +1,31 @@
+#!/bin/sh
+# Recovers a long log and a wide cluster with the built program, $PROGRAM.
+set -eu
+
+# 50,000 entries survive, and 50,000 more are stranded.
+{
+  printf 'servers a b c d e\nwait\n'
+  seq -f 'at a write early %.0f' 50000
+  printf 'wait 2000\nisolate a b c\n'
+  seq -f 'at a write late %.0f' 50000
+  printf 'wait 2000\ncrash a b c\nplan\napprove 1\nwait\nrestart a b c\nheal\nwait\nreport\n'
+} | "$PROGRAM" > out
+grep -q 'Known committed, and kept: entries 1 to 50002\.' out
+[ "$(grep -c 'late .* was committed  on a b c$' out)" = 50000 ]
+
+# 51 of 101 servers are lost, and come back.
+lost=$(seq -s ' ' -f 's%.0f' 51)
+"$PROGRAM" > out <<SCRIPT
+servers $(seq -s ' ' -f 's%.0f' 101)
+wait
+crash $lost
+plan
+approve 1
+wait
+restart $lost
+wait 1000
+report
+SCRIPT
+[ "$(grep -c 'joins cluster 1' out)" = 50 ]
+[ "$(grep -c 'is shut out' out)" = 51 ]
+grep -q 'commits entry 4 in cluster 1' out
