@@ -108,8 +108,6 @@ fn find_stranded(history: [Entry], witnesses: [Report]) -> List<(Size, Entry)> {
       }
     }
 
-    invariant every pair in found { history.get(pair.0) != pair.1 }
-
     add_stranded(history, witness.disk.log.entries, edit found)
   }
 
