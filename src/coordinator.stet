@@ -54,7 +54,16 @@ pub type Coordinator {
     if @stage is :proposed(open) and @stage != old @stage { old @last_plan < open.id <= @last_plan }
   }
   // Only the survivors' answers can complete a plan.
+  claim every method except [receive, note_holding] {
+    every name: Name {
+      if counts_as_holding(@stage, name) { counts_as_holding(old @stage, name) }
+    }
+  }
   claim every method except [receive, note_holding, apply] { @applied == old @applied }
+
+spec fn counts_as_holding(stage: Stage, name: Name) -> Bool {
+  stage is :approved(_, holding) and holding.has(name)
+}
 
 pub fn Coordinator.new(names: [Name]) -> Coordinator {
   Coordinator { roster: Map.of(names, name => (name, ClusterId(0))) }
@@ -163,6 +172,12 @@ pub fn Coordinator.receive(edit self, from: Name, answer: Answer, edit outbox: O
     == (old @stage is :approved(open, holding)
       and answer == :holding(open.id)
       and every survivor in open.survivors { survivor.name == from or holding.has(survivor.name) })
+
+  claim every name: Name {
+    if counts_as_holding(@stage, name) and not counts_as_holding(old @stage, name) {
+      name == from and @stage is :approved(open, _) and answer == :holding(open.id)
+    }
+  }
 
   // One survivor that has changed ends it.
   claim if old @stage is :approved(open, _) and answer == :changed(open.id) { @stage is :idle }

@@ -31,6 +31,13 @@ pub type Server {
         and held.id == @cluster
         and held.survivors.has((old self).report()))
   }
+  // It enters the new cluster with the plan's whole history, committed.
+  claim every method {
+    if @cluster != old @cluster and old @standing is :held(held) {
+      @replica.disk.committed_entries().starts_with(held.history)
+    }
+  }
+
   // It keeps all that it knows to be committed, even as it changes cluster.
   claim every method {
     @replica.disk.committed_entries().starts_with((old @replica).disk.committed_entries())
