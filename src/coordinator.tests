@@ -81,3 +81,10 @@ test "a cluster that has been replaced can't be recovered again" {
   for name in ["a", "b"] { _ = coordinator.hear(name, :holding(1)) }
   expect coordinator.survey(["c", "d"]) == :no_plan(:no_survivors)
 }
+
+test "a restart abandons a survey" {
+  var coordinator = Coordinator(["a", "b", "c"])
+  _ = coordinator.start_survey()
+  coordinator.restart()
+  expect coordinator.stage is :idle
+}

@@ -100,3 +100,12 @@ test "a server that's shut out hands in its log, passes the word on, and stays o
   expect server.hear(:order(each(:survey(7), :install(2), :release(2)))) == []
   expect server.standing is :shut_out(1) and server.report() == survivor().report()
 }
+
+test "a server that's held or shut out does no everyday work" {
+  var server = survivor(), outbox: Outbox = []
+  _ = server.hear(:order(each(:hold(plan_number(1)), :shut_out(1))))
+  expect server.write("rum") fails :not_leader
+  expect server.change_voters(["a"]) fails :not_leader
+  server.start_poll(edit outbox)
+  expect outbox.is_empty()
+}
