@@ -3,7 +3,9 @@
 import ./loss
 import ./plan { Report }
 
-const five: List<Name> = ["a", "b", "c", "d", "e"]
+const first_names: List<Name> = ["a", "b", "c", "d", "e", "f", "g", "h", "i"]
+
+type ClusterSize = Int where 1 <= it <= 9
 
 // What the auditor has seen of one cluster.
 data Books {
@@ -14,6 +16,7 @@ data Books {
 
 type Audit {
   world: World,
+  size: ClusterSize,  // how many servers it started with
   books: Map<ClusterId, Books>,
   // The survivors of each plan as they really were when it was drawn up, whatever they reported.
   drawn: Map<ClusterId, List<Report>> = Map(),
@@ -23,10 +26,12 @@ type Audit {
   writes: Int = 0,
 }
 
-fn Audit.new(seed: Int, drops: Percent) -> Audit {
+fn Audit.new(size: ClusterSize, seed: Int, drops: Percent) -> Audit {
+  names = first_names[..size]
+
   // With small batches, a follower is often part of the way through catching up.
-  world = World(five, Conditions { seed, loss: drops, batch_size: 2 })
-  Audit { world, books: Map.of_pairs([(ClusterId(0), Books { members: Set.of(five) })]) }
+  world = World(names, Conditions { seed, loss: drops, batch_size: 2 })
+  Audit { world, size, books: Map.of_pairs([(ClusterId(0), Books { members: Set.of(names) })]) }
 }
 
 fn Audit.wait(edit self, ticks: Int) {
@@ -108,7 +113,7 @@ fn Audit.stir(edit self, edit rng: random.Rng, lost: [Name]) {
     9 | 10 => @world.heal()
     11 => {
       // It may well name servers of other clusters, which must then count for nothing.
-      @change_voters(name, rng.sample(names + ["s{names.size}"], 1 + rng.below(5)))
+      @change_voters(name, rng.sample(names + ["s{names.size}"], 1 + rng.below(max(@size, 5))))
     }
     12 => @world.crash(coordinator_name)
     else => @world.restart(coordinator_name)
@@ -136,7 +141,7 @@ fn Audit.approve(edit self) {
 // Loses some servers, and tries a recovery that anything may interrupt.
 fn Audit.flood(edit self, edit rng: random.Rng) {
   for _ in 0..rng.below(30) { @stir(edit rng, []) }
-  lost = rng.sample(@world.servers.keys(), 1 + rng.below(4))
+  lost = rng.sample(@world.servers.keys(), 1 + rng.below(max(@size - 1, 1)))
   if rng.chance(0.3) {
     @world.isolate(lost)
   } else {
@@ -212,16 +217,20 @@ fn Audit.expect_honest_reports(edit self) {
 
 type Drops = Int where 0 <= it <= 25
 
-test "through any faults, servers agree on what's committed" (seed: Int, drops: Drops) {
-  var audit = Audit(seed, drops), rng = random.new(seed)
+test "through any faults, servers agree on what's committed" (
+  size: ClusterSize,
+  seed: Int,
+  drops: Drops,
+) {
+  var audit = Audit(size, seed, drops), rng = random.new(seed)
   for _ in 0..80 { audit.stir(edit rng, []) }
   audit.mend()
   audit.expect_progress()
   expect audit.books.size == 1
 }
 
-fn three_floods(seed: Int, drops: Percent) -> Audit {
-  var audit = Audit(seed, drops), rng = random.new(seed)
+fn three_floods(size: ClusterSize, seed: Int, drops: Percent) -> Audit {
+  var audit = Audit(size, seed, drops), rng = random.new(seed)
   for _ in 0..3 {
     audit.flood(edit rng)
     audit.expect_honest_reports()
@@ -233,12 +242,21 @@ fn three_floods(seed: Int, drops: Percent) -> Audit {
   audit
 }
 
-test "through floods and interrupted recoveries, every rule holds" (seed: Int, drops: Drops) {
-  _ = three_floods(seed, drops)
+test "through floods and interrupted recoveries, every rule holds" (
+  size: ClusterSize,
+  seed: Int,
+  drops: Drops,
+) {
+  _ = three_floods(size, seed, drops)
+}
+
+test "those floods recover a cluster of each size, odd or even" {
+  size = ClusterSize(each(2..=9))
+  expect List.filled_by(6, seed => three_floods(size, seed, 10)).any(audit => audit.books.size > 1)
 }
 
 test "those floods reach every way that a recovery can end" {
-  audits = List.filled_by(100, seed => three_floods(seed, 10))
+  audits = List.filled_by(100, seed => three_floods(5, seed, 10))
   notices = audits.flat_map(audit => audit.notices)
   expect notices.count(told => told is :applied(_)) > 50
   expect notices.count(told => told is :refused(_, _)) > 5
@@ -249,8 +267,8 @@ test "those floods reach every way that a recovery can end" {
   for fate in loss.Fate.all { expect audits.any(audit => audit.stranded_fates.has(fate)) }
 }
 
-fn lose_some_for_good(seed: Int, drops: Percent) {
-  var audit = Audit(seed, drops), rng = random.new(seed)
+fn lose_some_for_good(size: ClusterSize, seed: Int, drops: Percent) {
+  var audit = Audit(size, seed, drops), rng = random.new(seed)
   audit.flood(edit rng)
   audit.mend()
   audit.wait(rng.below(20))
@@ -274,15 +292,19 @@ fn lose_some_for_good(seed: Int, drops: Percent) {
   audit.expect_honest_reports()
 }
 
-test "whichever members are left for good, they get going again" (seed: Int, drops: Drops) {
-  lose_some_for_good(seed, drops)
+test "whichever members are left for good, they get going again" (
+  size: ClusterSize,
+  seed: Int,
+  drops: Drops,
+) {
+  lose_some_for_good(size, seed, drops)
 }
 
-test "a plan may be applied just as all of its founders are lost" { lose_some_for_good(0, 21) }
+test "a plan may be applied just as all of its founders are lost" { lose_some_for_good(5, 0, 21) }
 
 // A recovery takes a few ticks once it's approved, so this covers every moment of one.
 test "a crash of any node, at any moment of a recovery, only delays it" {
-  var audit = Audit(1, 0)
+  var audit = Audit(5, 1, 0)
   audit.wait(40)
   for name in ["c", "d", "e"] { audit.world.crash(name) }
   _ = audit.write("a")
@@ -299,8 +321,21 @@ test "a crash of any node, at any moment of a recovery, only delays it" {
   audit.expect_settled()
 }
 
+test "a cluster of any size gets a plan just when half or more of it is lost" {
+  size = ClusterSize(each(1..=9))
+  left = each(1..=size)
+  var audit = Audit(size, 1, 0)
+  audit.wait(40)
+  for name in first_names[left..size] { audit.world.crash(name) }
+  taken = audit.write("a")
+  audit.survey()
+  expect audit.notices.has(:drawn(1)) == (left * 2 <= size)
+  expect audit.books.get(0)?.ledger.any(entry => entry.record is :cargo(text) and text == taken)
+    == (left * 2 > size)
+}
+
 test "two of five commit nothing, and three do" {
-  var audit = Audit(1, 0)
+  var audit = Audit(5, 1, 0)
   audit.wait(40)
   for name in ["c", "d", "e"] { audit.world.crash(name) }
   expect audit.world.write("b", "tea") == ("a", 3)
