@@ -36,9 +36,19 @@ pub type Coordinator {
   // The logs of the old members that came back, as they were when they were shut out.
   pub readonly returned: Map<Name, Frozen<Report>> = Map(),
   last_survey: Int = 0,
-  last_plan: ClusterId = 0,
+  pub readonly last_plan: ClusterId = 0,
   ticks: Int = 0,
 }
+  // Each plan replaces the cluster that was current, so none is replaced twice.
+  claim every at, past in @applied { past.replaces() == newest_cluster(@applied[..at]) }
+  claim every past in @applied { past.id <= newest_cluster(@applied) }
+  claim if @stage is :proposed(open) | :approved(open, _) {
+    open.replaces() == newest_cluster(@applied) and open.id == @last_plan
+  }
+  claim if @stage is :surveying(_, reports) {
+    every _, report in reports { report.cluster == newest_cluster(@applied) }
+  }
+  claim newest_cluster(@applied) <= @last_plan
   // Only an approved plan is applied, and that's never undone.
   claim every method {
     @applied == old @applied
@@ -61,7 +71,11 @@ pub type Coordinator {
   }
   claim every method except [receive, note_holding, apply] { @applied == old @applied }
 
-spec fn counts_as_holding(stage: Stage, name: Name) -> Bool {
+pub spec fn newest_cluster(applied: [Frozen<Plan>]) -> Int {
+  if applied.size == 0 { 0 } else { applied[applied.size - 1].id }
+}
+
+pub spec fn counts_as_holding(stage: Stage, name: Name) -> Bool {
   stage is :approved(_, holding) and holding.has(name)
 }
 
@@ -115,17 +129,34 @@ pub fn Coordinator.cancel(edit self) -> Notice? {
 
 // The protocol
 
-// No survivor is told to join a cluster unless its plan has been applied.
-spec fn installs_only(outbox: [Packet<Body>], applied: [Frozen<Plan>]) -> Bool {
-  every packet in outbox {
-    if packet.body is :order(:install(id)) {
-      any past in applied { past.id == id }
-    }
+pub spec fn Coordinator.has_applied(self, id: ClusterId) -> Bool {
+  any past in @applied { past.id == id }
+}
+
+pub spec fn Coordinator.is_applying(self, id: ClusterId) -> Bool {
+  @stage is :approved(open, _) and open.id == id
+}
+
+// Only the survivors of an approved plan are asked to hold. Nobody is told to join under a plan
+// that wasn't applied, or is released from one that was or is about to be.
+pub spec fn Coordinator.may_send(self, packet: Packet<Body>) -> Bool {
+  packet.body is :order(order) and match order {
+    :survey(_) => true
+    :hold(asked) => @stage is :approved(open, _) and open == asked and open.voters().has(packet.to)
+    :install(id) => @has_applied(id)
+    :release(id) => not @has_applied(id) and not @is_applying(id)
+    :shut_out(by) => by == newest_cluster(@applied)
   }
 }
 
 pub fn Coordinator.tick(edit self, edit outbox: Outbox) -> Notice? {
-  claim if installs_only(old outbox, old @applied) { installs_only(outbox, @applied) }
+  claim every packet in outbox { (old outbox).has(packet) or @may_send(packet) }
+
+  // No timeout decides a plan.
+  claim if old @stage is not :surveying(_, _) { identical(@stage, old @stage) }
+  claim every packet in outbox {
+    (old outbox).has(packet) or packet.body is not :order(:release(_))
+  }
 
   @ticks += 1
   if @stage is :surveying(until, reports) and @ticks >= until {
@@ -137,6 +168,8 @@ pub fn Coordinator.tick(edit self, edit outbox: Outbox) -> Notice? {
 }
 
 fn Coordinator.finish_survey(edit self, reports: [Report]) -> Notice {
+  proved require every report in reports { report.cluster == newest_cluster(@applied) }
+
   @stage = :idle
   drawn = plan.draw(@last_plan + 1, reports) catch reason { return :no_plan(reason) }
   @last_plan = drawn.id
@@ -165,7 +198,19 @@ fn Coordinator.send_orders(self, edit outbox: Outbox) {
 }
 
 pub fn Coordinator.receive(edit self, from: Name, answer: Answer, edit outbox: Outbox) -> Notice? {
-  claim if installs_only(old outbox, old @applied) { installs_only(outbox, @applied) }
+  claim every packet in outbox { (old outbox).has(packet) or @may_send(packet) }
+
+  // A server that asks about a plan that's over is told the outcome, and nobody else is released.
+  claim if answer is :holding(id) and not (old self).is_applying(id) {
+    outcome: Order = if @has_applied(id) { :install(id) } else { :release(id) }
+    outbox.last()?.to == from and outbox.last()?.body == :order(outcome)
+  }
+
+  claim every packet in outbox {
+    if packet.body is :order(:release(id)) and not (old outbox).has(packet) {
+      packet.to == from and answer == :holding(id)
+    }
+  }
 
   // A plan is applied when, and only when, the last of its survivors says that it's holding.
   claim (@applied != old @applied)

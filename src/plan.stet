@@ -24,6 +24,8 @@ pub type Plan {
   }
   // Nothing is called committed on a guess.
   claim any survivor in @survivors { survivor.disk.committed == @known_committed }
+  // Its survivors are all of one cluster, which is older than the one that it founds.
+  claim every survivor in @survivors { survivor.cluster == @survivors[0].cluster < @id }
 
 pub type NoPlan =
   | no_survivors
@@ -32,6 +34,7 @@ pub type NoPlan =
 
 // Takes one report from each survivor of one cluster.
 pub fn draw(id: ClusterId, reports: [Report]) -> Plan {
+  proved require every report in reports { report.cluster == reports[0].cluster < id }
   claim if succeeds { result.id == id and result.survivors == reports }
 
   // The history is a survivor's log, and the most up to date of those that keep what's committed.

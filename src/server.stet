@@ -48,19 +48,50 @@ pub type Server {
       @standing is :shut_out(_) and @report() == (old self).report()
     }
   }
+  // No timeout, restart or request moves it, or ends a hold. Only an order can.
+  claim every method except [receive, obey, hold, stand_down] {
+    @cluster == old @cluster and @standing == old @standing
+  }
+  claim every method { @replica.name == old @replica.name }
+  // It keeps a promise to hold still until it leaves the cluster or is active again.
+  claim every method {
+    if old @standing is :held(_) and @cluster == old @cluster { @replica.disk == old @replica.disk }
+  }
 
 pub fn Server.new(name: Name, cluster: ClusterId, disk: Disk, batch_size: BatchSize) -> Server {
   Server { cluster, replica: Replica(name, disk, batch_size) }
 }
 
 pub fn Server.report(self) -> Report {
+  claim @is_described_by(result)
+
   Report { name: @replica.name, cluster: @cluster, disk: @replica.disk }
+}
+
+pub spec fn Server.is_described_by(self, told: Report) -> Bool {
+  told.name == @replica.name and told.cluster == @cluster and told.disk == @replica.disk
+}
+
+// What a server says about itself is true as it says it, and it gives no order that moves anyone.
+pub spec fn Server.may_send(self, packet: Packet<Body>) -> Bool {
+  match packet.body {
+    :raft(stamp, _) => stamp == @cluster
+    :order(order) => order is :shut_out(by) and (by == @cluster or @standing == :shut_out(by))
+    :answer(answer) => packet.from == @replica.name
+      and packet.to == coordinator_name
+      and match answer {
+        :report(_, told) => @standing is :active and @is_described_by(told)
+        :holding(id) => @standing is :held(held) and held.id == id
+        :changed(_) => @standing is not :held(_)
+        :last_report(told) => @standing is :shut_out(_) and @is_described_by(told)
+      }
+  }
 }
 
 pub fn Server.restart(edit self) { @replica.restart() }
 
 pub fn Server.tick(edit self, is_eager: Bool, edit outbox: Outbox) {
-  claim if is_all_stamped(old outbox, @cluster) { is_all_stamped(outbox, @cluster) }
+  claim every packet in outbox { (old outbox).has(packet) or @may_send(packet) }
 
   @ticks += 1
   match @standing {
@@ -80,7 +111,33 @@ pub fn Server.receive(edit self, body: Body, edit outbox: Outbox) {
     identical(self, old self) and raft_packets(outbox) == raft_packets(old outbox)
   }
 
-  claim if is_all_stamped(old outbox, @cluster) { is_all_stamped(outbox, @cluster) }
+  claim every packet in outbox { (old outbox).has(packet) or @may_send(packet) }
+
+  // An active server always answers a survey, with just what's on its disk.
+  claim if body is :order(:survey(number)) and old @standing is :active {
+    outbox.last()?.body is some(:answer(:report(answered, told)))
+      and answered == number
+      and (old self).is_described_by(told)
+  }
+
+  // It holds only when it's asked to, joins only when it's told to, and is shut out only by word of
+  // a later cluster.
+  claim if @standing is :held(held) and @standing != old @standing { body == :order(:hold(held)) }
+  claim if @cluster != old @cluster { body == :order(:install(@cluster)) }
+  claim if @standing is :shut_out(by) and @standing != old @standing {
+    body == :order(:shut_out(by)) and by > @cluster
+  }
+
+  // A held server stays held until it's told what became of that very plan, and then acts on it.
+  claim if old @standing is :held(held) {
+    if body == :order(:install(held.id)) {
+      @standing is :active and @cluster == held.id and @replica.disk == held.founding_disk()
+    } else if body == :order(:release(held.id)) {
+      @standing is :active and @cluster == old @cluster
+    } else {
+      @standing == old @standing and @cluster == old @cluster
+    }
+  }
 
   // An active server holds for a plan if it's just as the plan describes it, and otherwise says so.
   claim if body is :order(:hold(proposed)) and old @standing is :active {
@@ -102,17 +159,10 @@ spec fn raft_packets(outbox: [Packet<Body>]) -> Int {
   outbox.count(packet => packet.body is :raft(_, _))
 }
 
-// A server's mail always bears its own cluster's number.
-spec fn is_all_stamped(outbox: [Packet<Body>], cluster: ClusterId) -> Bool {
-  every packet in outbox {
-    if packet.body is :raft(stamp, _) { stamp == cluster }
-  }
-}
-
 // Everyday work
 
 pub fn Server.start_poll(edit self, edit outbox: Outbox) {
-  claim if is_all_stamped(old outbox, @cluster) { is_all_stamped(outbox, @cluster) }
+  claim every packet in outbox { (old outbox).has(packet) or @may_send(packet) }
 
   if @standing is not :active { return }
   var mails = List<Mail>()
