@@ -35,7 +35,7 @@ pub type Coordinator {
   pub readonly applied: List<Frozen<Plan>> = [],
   // The logs of the old members that came back, as they were when they were shut out.
   pub readonly returned: Map<Name, Frozen<Report>> = Map(),
-  last_survey: Int = 0,
+  pub readonly last_survey: Int = 0,
   pub readonly last_plan: ClusterId = 0,
   ticks: Int = 0,
 }
@@ -70,6 +70,12 @@ pub type Coordinator {
     }
   }
   claim every method except [receive, note_holding, apply] { @applied == old @applied }
+  // Only the end of a survey draws up a plan, and only an answer adds a report or takes in a log.
+  claim every method except [tick, finish_survey] { @last_plan == old @last_plan }
+  claim every method except [receive, start_survey] {
+    if @stage is :surveying(_, _) { identical(@stage, old @stage) }
+  }
+  claim every method except [receive] { identical(@returned, old @returned) }
 
 pub spec fn newest_cluster(applied: [Frozen<Plan>]) -> Int {
   if applied.size == 0 { 0 } else { applied[applied.size - 1].id }
@@ -101,6 +107,8 @@ pub fn Coordinator.restart(edit self) {
 
 // Cancels any plan that's still open.
 pub fn Coordinator.start_survey(edit self) -> Notice? {
+  claim @stage is :surveying(_, reports) and reports.is_empty() and @last_survey > old @last_survey
+
   notice = @cancel()
   @last_survey += 1
   @stage = :surveying(@ticks + survey_ticks, Map())
@@ -152,6 +160,18 @@ pub spec fn Coordinator.may_send(self, packet: Packet<Body>) -> Bool {
 pub fn Coordinator.tick(edit self, edit outbox: Outbox) -> Notice? {
   claim every packet in outbox { (old outbox).has(packet) or @may_send(packet) }
 
+  // A survey runs its course. Its plan is drawn from the report of every server that answered, and
+  // from no other.
+  claim if old @stage is :surveying(until, reports) {
+    if @ticks < until {
+      identical(@stage, old @stage)
+    } else if @stage is :proposed(drawn) {
+      is_drawn_from(drawn, reports, @roster)
+    } else {
+      @stage is :idle and result is some(:no_plan(_))
+    }
+  }
+
   // No timeout decides a plan.
   claim if old @stage is not :surveying(_, _) { identical(@stage, old @stage) }
   claim every packet in outbox {
@@ -167,6 +187,19 @@ pub fn Coordinator.tick(edit self, edit outbox: Outbox) -> Notice? {
   none
 }
 
+pub spec fn is_drawn_from(
+  drawn: Plan,
+  reports: Map<Name, Frozen<Report>>,
+  roster: Map<Name, ClusterId>,
+) -> Bool {
+  (every name, report in reports {
+    if roster.has(name) { drawn.survivors.has(report.value) }
+  })
+    and every survivor in drawn.survivors {
+      any _, report in reports { report.value == survivor }
+    }
+}
+
 fn Coordinator.finish_survey(edit self, reports: [Report]) -> Notice {
   proved require every report in reports { report.cluster == newest_cluster(@applied) }
 
@@ -178,6 +211,15 @@ fn Coordinator.finish_survey(edit self, reports: [Report]) -> Notice {
 }
 
 fn Coordinator.send_orders(self, edit outbox: Outbox) {
+  // A survey asks every server of the current cluster.
+  claim every name, cluster in @roster {
+    if @stage is :surveying(_, _) and cluster == newest_cluster(@applied) {
+      any packet in outbox {
+        packet.to == name and packet.body == :order(:survey(@last_survey))
+      }
+    }
+  }
+
   // An old member that never speaks up must be found too, since it may hold stranded entries.
   for name, cluster in @roster {
     if cluster < @cluster() and not @returned.has(name) {
@@ -222,6 +264,34 @@ pub fn Coordinator.receive(edit self, from: Name, answer: Answer, edit outbox: O
     if counts_as_holding(@stage, name) and not counts_as_holding(old @stage, name) {
       name == from and @stage is :approved(open, _) and answer == :holding(open.id)
     }
+  }
+
+  // An answer to this survey from the current cluster is recorded, and no other server's is
+  // touched.
+  claim if old @stage is :surveying(until, before) {
+    @stage is :surveying(still_until, reports) and still_until == until and every name: Name {
+      reports.get(name)
+        == if name == from
+            and answer is :report(survey, report)
+            and survey == @last_survey
+            and report.cluster == newest_cluster(@applied) {
+              report
+            } else {
+              before.get(name)
+            }
+    }
+  } else {
+    @stage is not :surveying(_, _)
+  }
+
+  // A log that's handed in is kept for good.
+  claim every name: Name {
+    @returned.get(name)
+      == if name == from and answer is :last_report(report) and not (old @returned).has(name) {
+        report
+      } else {
+        (old @returned).get(name)
+      }
   }
 
   // One survivor that has changed ends it.

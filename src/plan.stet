@@ -37,6 +37,22 @@ pub fn draw(id: ClusterId, reports: [Report]) -> Plan {
   proved require every report in reports { report.cluster == reports[0].cluster < id }
   claim if succeeds { result.id == id and result.survivors == reports }
 
+  // It's refused only for the reason that it gives, and never granted if the survivors can elect.
+  claim (fails :no_survivors) == reports.is_empty()
+  claim if fails :contradiction(_, _) {
+    any a in reports {
+      any b in reports { not are_consistent(a.disk, b.disk) }
+    }
+  }
+
+  claim if fails :can_elect(name) {
+    any report in reports { report.name == name and could_be_elected(report, reports) }
+  }
+
+  claim if succeeds {
+    every report in reports { not could_be_elected(report, reports) }
+  }
+
   // The history is a survivor's log, and the most up to date of those that keep what's committed.
   claim if succeeds {
     any source in reports {
@@ -83,6 +99,12 @@ pub fn draw(id: ClusterId, reports: [Report]) -> Plan {
     history: best.disk.log.entries,
     known_committed: surest.disk.committed,
   }
+}
+
+// Two disks don't disagree about any entry that both know to be committed.
+pub spec fn are_consistent(a: Disk, b: Disk) -> Bool {
+  a.committed_entries().starts_with(b.committed_entries())
+    or b.committed_entries().starts_with(a.committed_entries())
 }
 
 fn could_be_elected(candidate: Report, reports: [Report]) -> Bool {
