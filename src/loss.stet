@@ -3,6 +3,7 @@
 import ./coordinator { Coordinator }
 import ./log { Entry, Name }
 import ./plan { Plan, Report }
+import ./raft { Disk }
 
 // What the old cluster made of an entry, as far as its logs show.
 pub type Fate = committed | never_committed | unknown
@@ -34,6 +35,26 @@ pub fn assess(recovery: Plan, coordinator: Coordinator) -> Losses {
   // Nothing that's kept is called stranded.
   claim every found in result.stranded { recovery.history.get(found.number - 1) != found.entry }
 
+  // The uncertain entries are exactly the kept ones past those known to be committed, in order.
+  claim result.uncertain.size == recovery.history.size - recovery.known_committed
+  claim every i, found in result.uncertain {
+    found.number == recovery.known_committed + i + 1
+      and found.entry == recovery.history[found.number - 1]
+  }
+
+  // Nothing is made up, and every verdict rests on the witnesses' logs.
+  spec heard = witnesses_of(recovery, coordinator)
+  claim every name in result.unheard {
+    is_left_behind(name, recovery, coordinator) and not coordinator.returned.has(name)
+  }
+
+  claim every found in result.stranded {
+    any witness in heard { holds(witness, found) }
+  }
+
+  claim every found in result.uncertain { is_founded(found, heard, result.unheard.is_empty()) }
+  claim every found in result.stranded { is_founded(found, heard, result.unheard.is_empty()) }
+
   (witnesses, unheard) = call_witnesses(recovery, coordinator)
   surest = witnesses.max_by(witness => witness.disk.committed) else panic("a plan has a survivor")
   known = copy surest.disk.committed_entries()
@@ -58,8 +79,57 @@ pub fn assess(recovery: Plan, coordinator: Coordinator) -> Losses {
   Losses { uncertain, stranded, unheard }
 }
 
+// A server of the old cluster that isn't one of the survivors.
+pub spec fn is_left_behind(name: Name, recovery: Plan, coordinator: Coordinator) -> Bool {
+  coordinator.roster.get(name) == recovery.replaces() and not recovery.voters().has(name)
+}
+
+// The survivors' reports, and the logs that were handed in by those left behind.
+pub spec fn witnesses_of(recovery: Plan, coordinator: Coordinator) -> [Report] {
+  recovery.survivors
+    + coordinator.roster.keys()
+      .filter(name => is_left_behind(name, recovery, coordinator))
+      .filter_map(name => coordinator.returned.get(name)?.value)
+}
+
+spec fn holds(witness: Report, found: Finding) -> Bool {
+  witness.disk.log.entries.get(found.number - 1) == found.entry
+}
+
+// What a finding's verdict and its list of holders rest on.
+pub spec fn is_founded(found: Finding, witnesses: [Report], is_everyone: Bool) -> Bool {
+  at = found.number - 1
+  is_vouched_for = any witness in witnesses { witness.disk.has_committed(at, found.entry) }
+  is_refuted = any witness in witnesses { rules_out(witness.disk, at, found.entry) }
+  (every name in found.holders {
+    any witness in witnesses { witness.name == name and holds(witness, found) }
+  })
+    and (every witness in witnesses {
+      if holds(witness, found) { found.holders.has(witness.name) }
+    })
+    and match found.fate {
+      :committed => is_vouched_for
+      :never_committed => is_refuted or (is_everyone and not is_vouched_for)
+      :unknown => not is_vouched_for and not is_everyone
+    }
+}
+
+// The disk has committed another entry in this one's place, or one of a later term before it.
+pub spec fn rules_out(disk: Disk, at: Int, entry: Entry) -> Bool {
+  if 0 <= at < disk.committed {
+    disk.log.entries[at] != entry
+  } else {
+    0 < disk.committed <= at and disk.log.entries[disk.committed - 1].term > entry.term
+  }
+}
+
 // Returns the reports of the old cluster's servers, and the names of those that have made none.
 fn call_witnesses(recovery: Plan, coordinator: Coordinator) -> (List<Report>, List<Name>) {
+  claim result.0 == witnesses_of(recovery, coordinator)
+  claim every name in result.1 {
+    is_left_behind(name, recovery, coordinator) and not coordinator.returned.has(name)
+  }
+
   claim every survivor in recovery.survivors { result.0.has(survivor) }
   claim every name, cluster in coordinator.roster {
     if cluster == recovery.replaces() and not recovery.voters().has(name) {
@@ -99,9 +169,17 @@ fn find_stranded(history: [Entry], witnesses: [Report]) -> List<(Size, Entry)> {
   }
 
   claim every pair in result { history.get(pair.0) != pair.1 }
+  claim every pair in result {
+    any witness in witnesses { witness.disk.log.entries.get(pair.0) == pair.1 }
+  }
 
   var found = Set<(Size, Entry)>()
   for done, witness in witnesses {
+    invariant every pair in found { history.get(pair.0) != pair.1 }
+    invariant every pair in found {
+      any holder in witnesses { holder.disk.log.entries.get(pair.0) == pair.1 }
+    }
+
     invariant every earlier in witnesses[..done] {
       every at, entry in earlier.disk.log.entries {
         history.get(at) == entry or found.has((at, entry))
@@ -117,7 +195,9 @@ fn find_stranded(history: [Entry], witnesses: [Report]) -> List<(Size, Entry)> {
 fn add_stranded(history: [Entry], entries: [Entry], edit found: Set<(Size, Entry)>) {
   claim every at, entry in entries { history.get(at) == entry or found.has((at, entry)) }
   claim every pair in old found { found.has(pair) }
-  claim every pair in found { (old found).has(pair) or history.get(pair.0) != pair.1 }
+  claim every pair in found {
+    (old found).has(pair) or (history.get(pair.0) != pair.1 and entries.get(pair.0) == pair.1)
+  }
 
   for at, entry in entries {
     if history.get(at) != entry { found.add((at, entry)) }
@@ -131,7 +211,10 @@ data Evidence {
 }
 
 fn Evidence.examine(self, at: Size, entry: Entry) -> Finding {
+  proved require any surest in @witnesses { surest.disk.committed_entries() == @known }
+  proved require every witness in @witnesses { witness.disk.committed <= @known.size }
   claim result.number == at + 1 and result.entry == entry
+  claim is_founded(result, @witnesses, @is_complete)
 
   var holders = List<Name>()
   for witness in @witnesses {

@@ -18,6 +18,11 @@ pub data Disk {
 
 pub fn Disk.committed_entries(self) -> [Entry] { @log.entries[..@committed] }
 
+// The disk has this entry at this position, and knows it to be committed.
+pub spec fn Disk.has_committed(self, at: Int, entry: Entry) -> Bool {
+  0 <= at < @committed and @log.entries[at] == entry
+}
+
 pub type Message =
   // A poll asks who would vote, and raises no term. Without it, survivors that can't win would
   // raise their terms for ever, and every recovery plan would be out of date at once.
