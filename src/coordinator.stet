@@ -294,6 +294,15 @@ pub fn Coordinator.receive(edit self, from: Name, answer: Answer, edit outbox: O
       }
   }
 
+  // Applying a plan moves its survivors to the new cluster, and nobody else.
+  claim if @applied != old @applied and old @stage is :approved(open, _) {
+    @stage is :idle and every name: Name {
+      @roster.get(name) == if open.voters().has(name) { open.id } else { (old @roster).get(name) }
+    }
+  } else {
+    identical(@roster, old @roster)
+  }
+
   // One survivor that has changed ends it.
   claim if old @stage is :approved(open, _) and answer == :changed(open.id) { @stage is :idle }
 
@@ -336,7 +345,12 @@ fn Coordinator.apply(edit self, approved: Frozen<Plan>, edit outbox: Outbox) {
 
   @stage = :idle
   @applied.push(approved)
-  for name in approved.voters() {
+  for done, name in approved.voters() {
+    invariant every other: Name {
+      @roster.get(other)
+        == if approved.voters()[..done].has(other) { approved.id } else { (old @roster).get(other) }
+    }
+
     @roster[name] = approved.id
     send(name, :install(approved.id), edit outbox)
   }

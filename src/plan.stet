@@ -119,7 +119,13 @@ fn could_be_elected(candidate: Report, reports: [Report]) -> Bool {
 
 pub fn Plan.replaces(self) -> ClusterId { @survivors[0].cluster }
 
-pub fn Plan.voters(self) -> List<Name> { @survivors.map(survivor => survivor.name) }
+pub fn Plan.voters(self) -> List<Name> {
+  claim every name: Name {
+    result.has(name) == any survivor in @survivors { survivor.name == name }
+  }
+
+  @survivors.map(survivor => survivor.name)
+}
 
 // What every survivor starts the new cluster with. Its last entry names the new voters, and so
 // overrides any half-finished change. All the voters start with all of it, so it's all committed.

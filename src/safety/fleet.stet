@@ -1,0 +1,222 @@
+// The real servers and the real coordinator, on the worst network there could be: any packet that
+// was ever sent may arrive at any time, any number of times or never. The command doesn't run this.
+// It's here so that the claims below, which are about all the nodes together, hold of every run.
+import ../coordinator { Coordinator, counts_as_holding, newest_cluster }
+import ../log { Name }
+import ../network { Packet }
+import ../plan { ClusterId, Plan }
+import ../raft { BatchSize, Disk }
+import ../server { Server }
+import ../wire { Body, Outbox }
+
+pub type Fleet {
+  pub readonly servers: Map<Name, Server>,
+  pub readonly coordinator: Coordinator,
+  pub readonly sent: List<Packet<Body>> = [],
+  // Each plan as it was on offer when the operator approved it.
+  pub readonly approved: Map<ClusterId, Frozen<Plan>> = Map(),
+}
+  // Rule 1. Every server whose answer to the survey arrived is one of the plan's survivors.
+  claim every method {
+    if old @coordinator.stage is :surveying(_, reports) and @coordinator.stage is :proposed(drawn) {
+      every _, report in reports { drawn.survivors.has(report.value) }
+    }
+  }
+  // Rule 2. No server is held for a plan, or is in its cluster, unless that plan was approved.
+  claim every past in @coordinator.applied { @approved.get(past.id) == past }
+  claim every _, server in @servers {
+    (server.cluster == 0 or @coordinator.has_applied(server.cluster))
+      and if server.standing is :held(held) { @approved.get(held.id) == held }
+  }
+  // Rule 3. As a plan is applied, each survivor is really just as the plan describes it.
+  claim every method {
+    if @coordinator.applied != old @coordinator.applied {
+      @coordinator.applied.last() is some(latest) and every survivor in latest.survivors {
+        @servers.get(survivor.name) is some(server) and server.is_described_by(survivor)
+      }
+    }
+  }
+  // Rules 1 and 5. From then on, each survivor is either still held for it, or has joined and has
+  // its whole history committed.
+  claim every past in @coordinator.applied {
+    every survivor in past.survivors {
+      @servers.get(survivor.name) is some(server) and is_bound_by(server, past)
+    }
+  }
+  // Rule 4. The roster says where each server belongs, and one that was left behind stays there.
+  claim every name, _ in @coordinator.roster { @servers.has(name) }
+  claim every name, server in @servers {
+    server.replica.name == name and @coordinator.roster.get(name) == home_of(server, @coordinator)
+  }
+  claim every method {
+    every name, home in old @coordinator.roster {
+      if home < newest_cluster(old @coordinator.applied) { @coordinator.roster.get(name) == home }
+    }
+  }
+  // A server is shut out only if its cluster has really been replaced.
+  claim every _, server in @servers {
+    if server.standing is :shut_out(by) {
+      server.cluster < by <= newest_cluster(@coordinator.applied)
+    }
+  }
+  // Rule 6. A log that was handed in is all that its server has, or will ever have.
+  claim every name, report in @coordinator.returned {
+    @servers.get(name) is some(server)
+      and server.standing is :shut_out(_)
+      and server.is_described_by(report)
+  }
+
+  // The rest is what makes those hold from one step to the next.
+  claim every packet in @sent { is_still_true(packet, @servers, @coordinator, @approved) }
+  claim every id, given in @approved { id == given.id and id <= @coordinator.last_plan }
+  claim if @coordinator.stage is :proposed(open) | :approved(open, _) {
+    every a in open.survivors {
+      every b in open.survivors {
+        if a.name == b.name { a == b }
+      }
+    }
+  }
+  claim match @coordinator.stage {
+    :idle => true
+    :surveying(_, reports) => every name, report in reports {
+      report.name == name and @servers.has(name)
+    }
+    :proposed(open) => not @approved.has(open.id)
+    :approved(open, holding) => @approved.get(open.id) == open
+      and every name in holding { is_held_for(@servers.get(name), open.id) }
+  }
+
+pub spec fn is_bound_by(server: Server, past: Frozen<Plan>) -> Bool {
+  server.standing == :held(past)
+    or (server.cluster >= past.id
+      and server.replica.disk.committed_entries().starts_with(past.history))
+}
+
+// The server's cluster, or the one that it's about to be told to join.
+pub spec fn home_of(server: Server, coordinator: Coordinator) -> ClusterId {
+  if server.standing is :held(held) and coordinator.applied.has(held) {
+    held.id
+  } else {
+    server.cluster
+  }
+}
+
+spec fn is_held_for(server: Server?, id: ClusterId) -> Bool {
+  server is some(found) and found.standing is :held(held) and held.id == id
+}
+
+// However late a packet arrives, this much of what it says can be relied on.
+spec fn is_still_true(
+  packet: Packet<Body>,
+  servers: Map<Name, Server>,
+  coordinator: Coordinator,
+  approved: Map<ClusterId, Frozen<Plan>>,
+) -> Bool {
+  match packet.body {
+    :raft(_, _) | :order(:survey(_)) | :answer(:changed(_)) => true
+    :order(:hold(asked)) => approved.get(asked.id) == asked
+    :order(:install(id)) => coordinator.has_applied(id)
+    :order(:release(id)) =>
+      approved.has(id) and not coordinator.has_applied(id) and not coordinator.is_applying(id)
+    :order(:shut_out(by)) => by <= newest_cluster(coordinator.applied)
+    :answer(:report(_, report)) => report.name == packet.from and servers.has(packet.from)
+    :answer(:holding(id)) => approved.has(id)
+      and if coordinator.is_applying(id) { is_held_for(servers.get(packet.from), id) }
+    :answer(:last_report(report)) => servers.get(packet.from) is some(server)
+      and server.standing is :shut_out(_)
+      and server.is_described_by(report)
+  }
+}
+
+pub fn Fleet.new(names: [Name], disk: Disk, batch_size: BatchSize) -> Fleet {
+  Fleet {
+    servers: Map.of(names, name => (name, Server(name, 0, disk, batch_size))),
+    coordinator: Coordinator(names),
+  }
+}
+
+// All that can happen to a server, apart from a packet's arrival.
+pub type Prompt = tick(is_eager: Bool) | poll | write(Text) | change_voters(List<Name>) | crash
+
+// All that can happen to the coordinator, apart from that and an approval.
+pub type Cue = tick | survey | cancel | crash
+
+pub fn Fleet.prompt(edit self, name: Name, prompt: Prompt) {
+  var server = copy @servers.get(name) else return
+  var outbox: Outbox = []
+  match prompt {
+    :tick(is_eager) => server.tick(is_eager, edit outbox)
+    :poll => server.start_poll(edit outbox)
+    :write(cargo) => server.write(cargo) catch _ {}
+    :change_voters(voters) => server.change_voters(voters) catch _ {}
+    :crash => server.restart()
+  }
+
+  @servers[name] = server
+  @sent.append(outbox)
+}
+
+pub fn Fleet.deliver_to_server(edit self, at: Size) {
+  packet = copy @sent.get(at) else return
+  if packet.body is :answer(_) { return }
+  var server = copy @servers.get(packet.to) else return
+  var outbox: Outbox = []
+  spec before = server
+  server.receive(packet.body, edit outbox)
+  prove server.cluster >= before.cluster
+  prove every past in @coordinator.applied {
+    if is_bound_by(before, past) { is_bound_by(server, past) }
+  } by {
+    cases before.standing == :held(past)
+  }
+
+  @servers[packet.to] = server
+  @sent.append(outbox)
+}
+
+pub fn Fleet.deliver_to_coordinator(edit self, at: Size) {
+  packet = copy @sent.get(at) else return
+  :answer(answer) = packet.body else return
+  var outbox: Outbox = []
+  spec before = @coordinator
+  _ = @coordinator.receive(packet.from, answer, edit outbox)
+  prove if @coordinator.applied != before.applied and before.stage is :approved(open, _) {
+    every survivor in open.survivors {
+      @servers.get(survivor.name) is some(server)
+        and server.standing == :held(open)
+        and server.is_described_by(survivor)
+    }
+  }
+
+  prove every name, home in before.roster {
+    if home < newest_cluster(before.applied) { @coordinator.roster.get(name) == home }
+  }
+
+  @sent.append(outbox)
+}
+
+pub fn Fleet.cue(edit self, cue: Cue) {
+  var outbox: Outbox = []
+  match cue {
+    :tick => _ = @coordinator.tick(edit outbox)
+    :survey => _ = @coordinator.start_survey()
+    :cancel => _ = @coordinator.cancel()
+    :crash => @coordinator.restart()
+  }
+
+  @sent.append(outbox)
+}
+
+pub fn Fleet.approve(edit self, id: ClusterId) {
+  :proposed(offered) = copy @coordinator.stage else return
+  @coordinator.approve(id) catch _ { return }
+  @approved[id] = offered
+}
+
+// Starts a blank server with a new name, in the same cluster as `beside`.
+pub fn Fleet.add_blank(edit self, name: Name, beside: Name, batch_size: BatchSize) {
+  if @servers.has(name) { return }
+  cluster = @servers.get(beside)?.cluster else return
+  @servers[name] = Server(name, cluster, Disk {}, batch_size)
+  @coordinator.enroll(name, cluster)
+}
