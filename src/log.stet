@@ -6,7 +6,46 @@ pub type Term = Int where it >= 0
 // Who votes. While a change is half finished, both the old and the new voters have to agree.
 pub type Membership = stable(List<Name>) | joint(from: List<Name>, to: List<Name>)
 
+pub spec fn Membership.mentions(self, name: Name) -> Bool {
+  match self {
+    :stable(voters) => voters.has(name)
+    :joint(from, to) => from.has(name) or to.has(name)
+  }
+}
+
+// The voters that it has, or is moving to.
+pub spec fn Membership.target(self) -> [Name] {
+  match self {
+    :stable(voters) | :joint(_, voters) => voters
+  }
+}
+
+// Nothing can be decided under it without a majority of these voters.
+pub spec fn Membership.depends_on(self, voters: [Name]) -> Bool {
+  match self {
+    :stable(all) => all == voters
+    :joint(from, to) => from == voters or to == voters
+  }
+}
+
+// Two quorums share a server, even during a change, if both depend on the same voters.
+pub proof fn quorums_overlap(
+  voters: [Name],
+  one: Membership,
+  ones: Set<Name>,
+  other: Membership,
+  others: Set<Name>,
+) {
+  require one.depends_on(voters), one.is_quorum(ones)
+  require other.depends_on(voters), other.is_quorum(others)
+  claim any name in voters { ones.has(name) and others.has(name) }
+
+  counts_overlap(voters, name => ones.has(name), name => others.has(name))
+}
+
 pub fn Membership.names(self) -> List<Name> {
+  claim every name: Name { result.has(name) == @mentions(name) }
+
   match self {
     :stable(voters) => voters
     :joint(from, to) => from + to.filter(name => not from.has(name))
@@ -31,12 +70,33 @@ pub type Record =
 
 pub data Entry { term: Term, record: Record }
 
+// The membership that's in force after the first `size` entries.
+pub spec fn membership_at(entries: [Entry], size: Int) -> Membership {
+  if size <= 0 or size > entries.size { return :stable([]) }
+  if entries[size - 1].record is :members(found) { found } else { membership_at(entries, size - 1) }
+}
+
+// No entry past the first `size` changes the membership.
+pub spec fn has_no_change_after(entries: [Entry], size: Int) -> Bool {
+  every at, entry in entries { at < size or entry.record is not :members(_) }
+}
+
+pub proof fn membership_lasts(entries: [Entry], from: Int, to: Int) {
+  require 0 <= from <= to <= entries.size, has_no_change_after(entries, from)
+  claim membership_at(entries, to) == membership_at(entries, from)
+
+  if from < to { membership_lasts(entries, from, to - 1) }
+}
+
 // An entry's number counts from 1, so it's also the size of the log that ends with that entry.
 pub type Log {
   pub readonly entries: List<Entry> = [],
   // The number of the latest membership entry, or 0. It saves a search at every step.
   pub readonly membership_number: Size = 0,
 }
+  claim @membership_number <= @entries.size
+  claim @membership_number == 0 or @entries[@membership_number - 1].record is :members(_)
+  claim has_no_change_after(@entries, @membership_number)
 
 pub fn Log.of(take entries: List<Entry>) -> Log {
   membership_number = find_membership(entries)
@@ -63,6 +123,10 @@ pub fn Log.tip(self) -> Tip { Tip { term: @term_at(@size()), size: @size() } }
 
 // A membership takes effect as soon as it's in the log. A blank server's has no voters.
 pub fn Log.membership(self) -> Membership {
+  claim result == membership_at(@entries, @entries.size)
+  claim never panics
+
+  proof membership_lasts(@entries, @membership_number, @entries.size)
   if @membership_number == 0 { return :stable([]) }
   :members(membership) =
     @entries[@membership_number - 1].record else panic("membership_number names a membership entry")
