@@ -1,6 +1,7 @@
 // The everyday rules of one cluster: Raft's elections, replication and membership changes. Nothing
 // here knows about recovery, the network or the clock.
 import ./log { Entry, Log, Name, Record, Term, Tip }
+import ./safety/rules { Node, has_receipt, has_slice, has_vote, is_step, leads, may_commit, wins }
 
 const heartbeat_ticks = 5
 const patience_ticks = 25  // how long a server goes on trusting a silent leader
@@ -51,8 +52,23 @@ pub type Replica {
   pub readonly disk: Disk,
   pub readonly role: Role = :follower(none),
   quiet_ticks: Int = 0,
-  batch_size: BatchSize,  // the most entries in one message
+  batch_size: BatchSize,                                   // the most entries in one message
+  pub readonly inbox: ProofOnly<[Mail]> = proof_only([]),  // all the mail that it has had
 }
+  // It follows Raft's rules.
+  claim every pub method { is_step((old self).node(), @node(), @inbox) }
+  claim every method except [receive] { @inbox == old @inbox }
+  // It counts only the votes and the copies that it has been told of in this term.
+  claim match @role {
+    :follower(_) => true
+    :polling(_) => @disk.may_stand(@name)
+    :candidate(voters) => every voter in voters {
+      voter == @name or has_vote(@inbox, @disk.term, voter)
+    }
+    :leader(followers) => every name, progress in followers {
+      progress.matched == 0 or has_receipt(@inbox, @disk.term, name, progress.matched)
+    }
+  }
   // What a server knows to be committed is never changed or forgotten.
   claim every method {
     @disk.committed_entries().starts_with((old @disk).committed_entries())
@@ -63,6 +79,21 @@ pub type Refusal = not_leader | already_changing
 
 pub fn Replica.new(name: Name, disk: Disk, batch_size: BatchSize) -> Replica {
   Replica { name, disk, batch_size }
+}
+
+pub spec fn Replica.node(self) -> Node {
+  Node {
+    name: @name,
+    term: @disk.term,
+    voted_for: @disk.voted_for,
+    log: @disk.log.entries,
+    committed: @disk.committed,
+    part: match @role {
+      :follower(_) | :polling(_) => :follower
+      :candidate(_) => :candidate
+      :leader(_) => :leader
+    },
+  }
 }
 
 pub fn Replica.with_disk(self, disk: Disk) -> Replica { Replica(@name, disk, @batch_size) }
@@ -84,6 +115,8 @@ pub fn Replica.leader(self) -> Name? {
 
 // `is_eager` should be true at random, so that servers seldom stand for election together.
 pub fn Replica.tick(edit self, is_eager: Bool, edit outbox: List<Mail>) {
+  claim every mail in outbox { (old outbox).has(mail) or @node().may_send(mail, @inbox) }
+
   @quiet_ticks += 1
   if @role is :leader(_) {
     if @quiet_ticks < heartbeat_ticks { return }
@@ -95,6 +128,10 @@ pub fn Replica.tick(edit self, is_eager: Bool, edit outbox: List<Mail>) {
 }
 
 pub fn Replica.receive(edit self, mail: Mail, edit outbox: List<Mail>) {
+  claim @inbox == old @inbox + [mail]
+  claim every sent in outbox { (old outbox).has(sent) or @node().may_send(sent, @inbox) }
+
+  @inbox = proof_only(@inbox + [mail])
   if mail.term > @disk.term {
     @disk.term = mail.term
     @disk.voted_for = none
@@ -163,6 +200,8 @@ pub fn Disk.may_stand(self, name: Name) -> Bool {
 
 // Stands for election now, without waiting for a timeout.
 pub fn Replica.start_poll(edit self, edit outbox: List<Mail>) {
+  claim every mail in outbox { (old outbox).has(mail) or @node().may_send(mail, @inbox) }
+
   if not @disk.may_stand(@name) { return }
   @role = :polling(Set())
   @quiet_ticks = 0
@@ -171,6 +210,12 @@ pub fn Replica.start_poll(edit self, edit outbox: List<Mail>) {
 }
 
 fn Replica.count_supporter(edit self, name: Name, edit outbox: List<Mail>) {
+  claim @node() == (old self).node()
+    or (old @role is :polling(_)
+      and (@node() == (old self).node().standing()
+        or wins((old self).node().standing(), @node(), @inbox)))
+  claim every mail in outbox { (old outbox).has(mail) or @node().may_send(mail, @inbox) }
+
   :polling(supporters) = edit @role else return
   supporters.add(name)
   if not @disk.log.membership().is_quorum(supporters) { return }
@@ -192,6 +237,10 @@ fn Replica.consider_vote(edit self, candidate: Name, tip: Tip, edit outbox: List
 }
 
 fn Replica.count_vote(edit self, name: Name, edit outbox: List<Mail>) {
+  proved require name == @name or has_vote(@inbox, @disk.term, name)
+  claim @node() == (old self).node() or wins((old self).node(), @node(), @inbox)
+  claim every mail in outbox { (old outbox).has(mail) or @node().may_send(mail, @inbox) }
+
   :candidate(voters) = edit @role else return
   voters.add(name)
   if not @disk.log.membership().is_quorum(voters) { return }
@@ -205,11 +254,31 @@ fn Replica.count_vote(edit self, name: Name, edit outbox: List<Mail>) {
 
 // Takes in a leader's entries, and returns the reply.
 fn Replica.follow(edit self, after: Tip, entries: [Entry], committed: Size) -> Message {
+  proved require @role is :follower(_)
+  claim if result is :appended(size) {
+    size == after.size + entries.size
+      and rules.takes((old self).node(), @node(), after, entries, committed)
+  } else {
+    result is :declined(_) and @node() == (old self).node()
+  }
+
   if after.size > @disk.log.size() or @disk.log.term_at(after.size) != after.term {
     return :declined(@disk.committed)
   }
 
-  for offset, entry in entries { @store(after.size + offset, entry) }
+  for offset, entry in entries {
+    invariant @node() == Node { ..(old self).node(), log: @disk.log.entries }
+    invariant rules.agree(@disk.log.entries, old @disk.log.entries, after.size)
+    invariant has_slice(@disk.log.entries, after.size, entries[..offset])
+    invariant if has_slice(old @disk.log.entries, after.size, entries[..offset]) {
+      @disk.log.entries == old @disk.log.entries
+    } else {
+      @disk.log.entries.size == after.size + offset
+    }
+
+    @store(after.size + offset, entry)
+  }
+
   matched = after.size + entries.size
   @disk.committed = max(@disk.committed, min(committed, matched))
   :appended(matched)
@@ -217,6 +286,8 @@ fn Replica.follow(edit self, after: Tip, entries: [Entry], committed: Size) -> M
 
 // Puts a leader's entry at this position, in place of any other and all that follows it.
 fn Replica.store(edit self, at: Size, entry: Entry) {
+  proved require @role is :follower(_)
+
   if @disk.log.entries.get(at) == entry { return }
   if at < @disk.committed { panic("a leader never contradicts a committed entry") }
   @disk.log.truncate(at)
@@ -226,15 +297,23 @@ fn Replica.store(edit self, at: Size, entry: Entry) {
 // Leading
 
 fn Replica.add(edit self, take record: Record) {
+  proved require @role is :leader(_)
+
   @disk.log.push(Entry { term: @disk.term, record })
 }
 
 fn Replica.heartbeat(edit self, edit outbox: List<Mail>) {
+  claim @node() == (old self).node()
+  claim every mail in outbox { (old outbox).has(mail) or @node().may_send(mail, @inbox) }
+
   @quiet_ticks = 0
   for peer in @peers() { @send_entries(peer, edit outbox) }
 }
 
 fn Replica.send_entries(edit self, to: Name, edit outbox: List<Mail>) {
+  claim @node() == (old self).node()
+  claim every mail in outbox { (old outbox).has(mail) or @node().may_send(mail, @inbox) }
+
   :leader(followers) = edit @role else return
   next = followers.get_or_insert(to, Progress { next: @disk.committed }).next
   after = Tip { term: @disk.log.term_at(next), size: next }
@@ -243,6 +322,8 @@ fn Replica.send_entries(edit self, to: Name, edit outbox: List<Mail>) {
 }
 
 fn Replica.note_appended(edit self, from: Name, size: Size, edit outbox: List<Mail>) {
+  proved require has_receipt(@inbox, @disk.term, from, size)
+
   :leader(followers) = edit @role else return
   edit progress = followers.get(from) else return
   if size <= progress.matched { return }
@@ -259,16 +340,26 @@ fn Replica.note_declined(edit self, from: Name, committed: Size) {
 }
 
 fn Replica.advance_commit(edit self) {
+  claim @node() == (old self).node() or leads((old self).node(), @node(), @inbox)
+
   :leader(followers) = @role else return
   var sizes = Set.of(followers.map((_, progress) => progress.matched))
   sizes.add(@disk.log.size())
 
   for size in sizes {
+    invariant @node() == Node { ..(old self).node(), committed: @disk.committed }
+    invariant @disk.committed == old @disk.committed
+      or may_commit((old self).node(), @disk.committed, @inbox)
+
     // Counting copies only commits an entry of the leader's own term, and so those before it.
     if size <= @disk.committed or @disk.log.term_at(size) != @disk.term { continue }
     var holders = Set.of([@name])
     for name, progress in followers {
       if progress.matched >= size { holders.add(name) }
+    }
+
+    prove every holder in holders {
+      holder == @name or has_receipt(@inbox, @disk.term, holder, size)
     }
 
     if @disk.log.membership().is_quorum(holders) { @disk.committed = size }
@@ -279,6 +370,8 @@ fn Replica.advance_commit(edit self) {
 
 // Takes the next step of a membership change, now that the last one is committed.
 fn Replica.continue_change(edit self) {
+  proved require @role is :leader(_)
+
   match @disk.log.membership() {
     :joint(_, to) => @add(:members(:stable(to)))
     :stable(voters) => if not voters.has(@name) { @role = :follower(none) }

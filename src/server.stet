@@ -3,6 +3,7 @@ import ./log { Name }
 import ./network { Packet }
 import ./plan { ClusterId, Plan, Report }
 import ./raft { BatchSize, Disk, Mail, Refusal, Replica }
+import ./safety/rules { is_step }
 import ./wire { Answer, Body, Order, Outbox, coordinator_name, retry_ticks }
 
 pub type Standing =
@@ -53,6 +54,13 @@ pub type Server {
     @cluster == old @cluster and @standing == old @standing
   }
   claim every method { @replica.name == old @replica.name }
+  // While it stays in one cluster, it follows Raft's rules.
+  claim every pub method {
+    if @cluster == old @cluster {
+      is_step((old @replica).node(), @replica.node(), @replica.inbox)
+    }
+  }
+  claim every method except [receive, receive_mail, obey] { @replica.inbox == old @replica.inbox }
   // It keeps a promise to hold still until it leaves the cluster or is active again.
   claim every method {
     if old @standing is :held(_) and @cluster == old @cluster { @replica.disk == old @replica.disk }
@@ -75,7 +83,8 @@ pub spec fn Server.is_described_by(self, told: Report) -> Bool {
 // What a server says about itself is true as it says it, and it gives no order that moves anyone.
 pub spec fn Server.may_send(self, packet: Packet<Body>) -> Bool {
   match packet.body {
-    :raft(stamp, _) => stamp == @cluster
+    :raft(stamp, mail) =>
+      stamp == @cluster and packet.to == mail.to and @replica.node().may_send(mail, @replica.inbox)
     :order(order) => order is :shut_out(by) and (by == @cluster or @standing == :shut_out(by))
     :answer(answer) => packet.from == @replica.name
       and packet.to == coordinator_name
@@ -112,6 +121,13 @@ pub fn Server.receive(edit self, body: Body, edit outbox: Outbox) {
   }
 
   claim every packet in outbox { (old outbox).has(packet) or @may_send(packet) }
+
+  // Its replica hears only its own cluster's mail, and starts afresh in a new one.
+  claim every mail in @replica.inbox {
+    @cluster == old @cluster and ((old @replica.inbox).has(mail) or body == :raft(@cluster, mail))
+  }
+
+  claim if @cluster != old @cluster { @replica.role is :follower(_) }
 
   // An active server always answers a survey, with just what's on its disk.
   claim if body is :order(:survey(number)) and old @standing is :active {
