@@ -344,3 +344,19 @@ pub spec fn Cluster.after(self, later: History, actor: Node) -> Cluster {
 
   Cluster { history: later, nodes: @nodes.with_entry(actor.name, actor) }
 }
+
+pub spec fn Cluster.has(self, node: Node) -> Bool { @nodes.get(node.name) == node }
+
+pub spec fn Cluster.has_sent(self, inbox: [Mail], to: Name) -> Bool {
+  every mail in inbox { @history.mail.has(mail) and mail.to == to }
+}
+
+// It's sound, and is the earlier cluster with this one server changed.
+pub spec fn Cluster.follows_on(self, earlier: Cluster, changed: Node) -> Bool {
+  @is_sound()
+    and @history.base == earlier.history.base
+    and (every mail in earlier.history.mail { @history.mail.has(mail) })
+    and @has(changed)
+    and (every name, node in earlier.nodes { name == changed.name or @nodes.get(name) == node })
+    and every name, _ in @nodes { earlier.nodes.has(name) }
+}

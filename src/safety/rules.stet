@@ -80,14 +80,18 @@ pub spec fn has_vote(inbox: [Mail], term: Int, voter: Name) -> Bool {
   }
 }
 
+pub spec fn has_votes_of(node: Node, voters: Set<Name>, inbox: [Mail]) -> Bool {
+  membership_at(node.log, node.log.size).is_quorum(voters)
+    and every voter in voters { voter == node.name or has_vote(inbox, node.term, voter) }
+}
+
+pub spec fn is_elected(node: Node, inbox: [Mail]) -> Bool {
+  node.part is :candidate and any voters: Set<Name> { has_votes_of(node, voters, inbox) }
+}
+
 // It leads only once a quorum has voted for it in this term.
 pub spec fn wins(before: Node, after: Node, inbox: [Mail]) -> Bool {
-  before.part is :candidate
-    and adds_entry(Node { ..before, part: :leader }, after)
-    and any voters: Set<Name> {
-      membership_at(before.log, before.log.size).is_quorum(voters)
-        and every voter in voters { voter == before.name or has_vote(inbox, before.term, voter) }
-    }
+  is_elected(before, inbox) and adds_entry(Node { ..before, part: :leader }, after)
 }
 
 // Following
