@@ -133,15 +133,17 @@ pub spec fn has_receipt(inbox: [Mail], term: Int, holder: Name, size: Int) -> Bo
   }
 }
 
+pub spec fn has_receipts_of(node: Node, holders: Set<Name>, size: Int, inbox: [Mail]) -> Bool {
+  membership_at(node.log, node.log.size).is_quorum(holders) and every holder in holders {
+    holder == node.name or has_receipt(inbox, node.term, holder, size)
+  }
+}
+
 // It commits only up to an entry of its own term that a quorum has said it holds.
 pub spec fn may_commit(node: Node, size: Int, inbox: [Mail]) -> Bool {
   node.committed < size <= node.log.size
     and term_at(node.log, size) == node.term
-    and any holders: Set<Name> {
-      membership_at(node.log, node.log.size).is_quorum(holders) and every holder in holders {
-        holder == node.name or has_receipt(inbox, node.term, holder, size)
-      }
-    }
+    and any holders: Set<Name> { has_receipts_of(node, holders, size, inbox) }
 }
 
 // It adds only to the end of its log. It changes the membership only once the last change is
