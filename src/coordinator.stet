@@ -41,6 +41,9 @@ pub type Coordinator {
 }
   // Each plan replaces the cluster that was current, so none is replaced twice.
   claim every at, past in @applied { past.replaces() == newest_cluster(@applied[..at]) }
+  claim every late, past in @applied {
+    every early in 0..late { @applied[early].id <= past.replaces() }
+  }
   claim every past in @applied { past.id <= newest_cluster(@applied) }
   claim if @stage is :proposed(open) | :approved(open, _) {
     open.replaces() == newest_cluster(@applied) and open.id == @last_plan

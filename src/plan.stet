@@ -24,6 +24,8 @@ pub type Plan {
   }
   // Nothing is called committed on a guess.
   claim any survivor in @survivors { survivor.disk.committed == @known_committed }
+  // Nothing is made up: the history is one survivor's log.
+  claim any survivor in @survivors { survivor.disk.log.entries == @history }
   // Its survivors are all of one cluster, which is older than the one that it founds.
   claim every survivor in @survivors { survivor.cluster == @survivors[0].cluster < @id }
 
@@ -127,10 +129,28 @@ pub fn Plan.voters(self) -> List<Name> {
   @survivors.map(survivor => survivor.name)
 }
 
+// The history, and then an entry of the next term whose voters are just the survivors.
+pub spec fn Plan.is_founding_log(self, log: [Entry]) -> Bool {
+  log.size == @history.size + 1
+    and @history.is_prefix_of(log)
+    and log[@history.size].record is :members(:stable(voters))
+    and voters == @survivors.map(survivor => survivor.name)
+    and (every survivor in @survivors { survivor.disk.term < log[@history.size].term })
+    and any survivor in @survivors { survivor.disk.term + 1 == log[@history.size].term }
+}
+
+pub spec fn Plan.is_founding_disk(self, disk: Disk) -> Bool {
+  @is_founding_log(disk.log.entries)
+    and disk.committed == disk.log.entries.size
+    and disk.term == disk.log.entries[@history.size].term
+    and disk.voted_for is none
+}
+
 // What every survivor starts the new cluster with. Its last entry names the new voters, and so
 // overrides any half-finished change. All the voters start with all of it, so it's all committed.
 pub fn Plan.founding_disk(self) -> Disk {
   claim result.committed_entries().starts_with(@history)
+  claim @is_founding_disk(result)
 
   latest = @survivors.max_by(survivor => survivor.disk.term) else panic("a plan has a survivor")
   term = latest.disk.term + 1

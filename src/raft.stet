@@ -17,6 +17,12 @@ pub data Disk {
   committed: Size = 0,
 } where committed <= log.entries.size
 
+// What each server of the very first cluster starts with.
+pub fn Disk.first(voters: [Name]) -> Disk {
+  founding = Entry { term: 0, record: :members(:stable(copy voters)) }
+  Disk { log: Log.of([founding]), committed: 1 }
+}
+
 pub fn Disk.committed_entries(self) -> [Entry] { @log.entries[..@committed] }
 
 // The disk has this entry at this position, and knows it to be committed.

@@ -127,7 +127,7 @@ pub fn Server.receive(edit self, body: Body, edit outbox: Outbox) {
     @cluster == old @cluster and ((old @replica.inbox).has(mail) or body == :raft(@cluster, mail))
   }
 
-  claim if @cluster != old @cluster { @replica.role is :follower(_) }
+  claim if @cluster != old @cluster { @replica.role is :follower(_) and outbox == old outbox }
 
   // An active server always answers a survey, with just what's on its disk.
   claim if body is :order(:survey(number)) and old @standing is :active {
@@ -147,7 +147,7 @@ pub fn Server.receive(edit self, body: Body, edit outbox: Outbox) {
   // A held server stays held until it's told what became of that very plan, and then acts on it.
   claim if old @standing is :held(held) {
     if body == :order(:install(held.id)) {
-      @standing is :active and @cluster == held.id and @replica.disk == held.founding_disk()
+      @standing is :active and @cluster == held.id and held.is_founding_disk(@replica.disk)
     } else if body == :order(:release(held.id)) {
       @standing is :active and @cluster == old @cluster
     } else {

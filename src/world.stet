@@ -2,7 +2,7 @@
 // It makes no decisions for the servers. The same seed and the same calls give the same run.
 import random
 import ./coordinator { Coordinator, Notice }
-import ./log { Entry, Log, Name, Term }
+import ./log { Name, Term }
 import ./network { Network, Percent }
 import ./plan { ClusterId }
 import ./raft { BatchSize, Disk }
@@ -42,8 +42,7 @@ pub type World {
 pub fn World.new(names: [Name], conditions: Conditions) -> World {
   require not names.is_empty()
 
-  founding = Entry { term: 0, record: :members(:stable(copy names)) }
-  disk = Disk { log: Log.of([founding]), committed: 1 }
+  disk = Disk.first(names)
   var world = World {
     servers: Map.of(names, name => (name, Server(name, 0, disk, conditions.batch_size))),
     coordinator: Coordinator(names),

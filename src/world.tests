@@ -1,5 +1,6 @@
 // Runs whole clusters through generated faults, while an auditor who sees every disk checks the
 // rules in NOTES.md after each tick.
+import ./log { Entry }
 import ./loss
 import ./plan { Report }
 

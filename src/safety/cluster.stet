@@ -9,6 +9,7 @@ import ./rules { Node, agree, has_slice, term_at }
 pub spec data Cluster { history: History, nodes: SpecMap<Name, Node> }
 
 pub spec fn Cluster.is_sound(self) -> Bool {
+  opaque
   @history.is_sound()
     and terms_never_fall(@history.base)
     and (every name, node in @nodes { node.name == name and fits(@history, node) })

@@ -8,6 +8,8 @@ import ../plan { ClusterId, Plan }
 import ../raft { BatchSize, Disk }
 import ../server { Server }
 import ../wire { Body, Outbox }
+import ./cluster { is_new_to }
+import ./tracking { Clusters, Scene, coordinator_keeps_track }
 
 pub type Fleet {
   pub readonly servers: Map<Name, Server>,
@@ -15,7 +17,10 @@ pub type Fleet {
   pub readonly sent: List<Packet<Body>> = [],
   // Each plan as it was on offer when the operator approved it.
   pub readonly approved: Map<ClusterId, Frozen<Plan>> = Map(),
+  pub readonly clusters: ProofOnly<Clusters>,
 }
+  // Rule 7. Each cluster has a sound history, which theorems.stet draws the conclusions from.
+  claim @clusters.tracks(scene_of(@servers, @sent, @coordinator))
   // Rule 1. Every server whose answer to the survey arrived is one of the plan's survivors.
   claim every method {
     if old @coordinator.stage is :surveying(_, reports) and @coordinator.stage is :proposed(drawn) {
@@ -67,6 +72,7 @@ pub type Fleet {
   }
 
   // The rest is what makes those hold from one step to the next.
+  claim every id, _ in @clusters.by_id { id <= newest_cluster(@coordinator.applied) }
   claim every packet in @sent { is_still_true(packet, @servers, @coordinator, @approved) }
   claim every id, given in @approved { id == given.id and id <= @coordinator.last_plan }
   claim if @coordinator.stage is :proposed(open) | :approved(open, _) {
@@ -85,6 +91,14 @@ pub type Fleet {
     :approved(open, holding) => @approved.get(open.id) == open
       and every name in holding { is_held_for(@servers.get(name), open.id) }
   }
+
+pub spec fn scene_of(
+  servers: Map<Name, Server>,
+  sent: [Packet<Body>],
+  coordinator: Coordinator,
+) -> Scene {
+  Scene { servers, sent, applied: coordinator.applied }
+}
 
 pub spec fn is_bound_by(server: Server, past: Frozen<Plan>) -> Bool {
   server.standing == :held(past)
@@ -128,9 +142,12 @@ spec fn is_still_true(
   }
 }
 
-pub fn Fleet.new(names: [Name], disk: Disk, batch_size: BatchSize) -> Fleet {
+pub fn Fleet.new(names: [Name], batch_size: BatchSize) -> Fleet {
+  disk = Disk.first(names)
+  servers = Map.of(names, name => (name, Server(name, 0, disk, batch_size)))
   Fleet {
-    servers: Map.of(names, name => (name, Server(name, 0, disk, batch_size))),
+    clusters: proof_only(tracking.begin(servers, disk)),
+    servers,
     coordinator: Coordinator(names),
   }
 }
@@ -142,6 +159,7 @@ pub type Prompt = tick(is_eager: Bool) | poll | write(Text) | change_voters(List
 pub type Cue = tick | survey | cancel | crash
 
 pub fn Fleet.prompt(edit self, name: Name, prompt: Prompt) {
+  spec earlier = scene_of(@servers, @sent, @coordinator)
   var server = copy @servers.get(name) else return
   var outbox: Outbox = []
   match prompt {
@@ -153,13 +171,16 @@ pub fn Fleet.prompt(edit self, name: Name, prompt: Prompt) {
   }
 
   @servers[name] = server
-  @sent.append(outbox)
+  @sent.extend(outbox)
+  spec later = scene_of(@servers, @sent, @coordinator)
+  @clusters = proof_only(@clusters.after_step(earlier, later, @servers[name], outbox))
 }
 
-pub fn Fleet.deliver_to_server(edit self, at: Size) {
+pub fn Fleet.deliver_to_server(edit self, name: Name, at: Size) {
+  spec earlier = scene_of(@servers, @sent, @coordinator)
   packet = copy @sent.get(at) else return
-  if packet.body is :answer(_) { return }
-  var server = copy @servers.get(packet.to) else return
+  if packet.to != name or packet.body is :answer(_) { return }
+  var server = copy @servers.get(name) else return
   var outbox: Outbox = []
   spec before = server
   server.receive(packet.body, edit outbox)
@@ -170,11 +191,20 @@ pub fn Fleet.deliver_to_server(edit self, at: Size) {
     cases before.standing == :held(past)
   }
 
-  @servers[packet.to] = server
-  @sent.append(outbox)
+  @servers[name] = server
+  @sent.extend(outbox)
+  spec later = scene_of(@servers, @sent, @coordinator)
+  @clusters = proof_only(
+    if @servers[name].cluster != before.cluster and before.standing is :held(held) {
+      @clusters.after_joining(earlier, later, @servers[name], held)
+    } else {
+      @clusters.after_step(earlier, later, @servers[name], outbox)
+    }
+  )
 }
 
 pub fn Fleet.deliver_to_coordinator(edit self, at: Size) {
+  spec earlier = scene_of(@servers, @sent, @coordinator)
   packet = copy @sent.get(at) else return
   :answer(answer) = packet.body else return
   var outbox: Outbox = []
@@ -192,10 +222,12 @@ pub fn Fleet.deliver_to_coordinator(edit self, at: Size) {
     if home < newest_cluster(before.applied) { @coordinator.roster.get(name) == home }
   }
 
-  @sent.append(outbox)
+  @sent.extend(outbox)
+  proof coordinator_keeps_track(@clusters, earlier, scene_of(@servers, @sent, @coordinator))
 }
 
 pub fn Fleet.cue(edit self, cue: Cue) {
+  spec earlier = scene_of(@servers, @sent, @coordinator)
   var outbox: Outbox = []
   match cue {
     :tick => _ = @coordinator.tick(edit outbox)
@@ -204,7 +236,8 @@ pub fn Fleet.cue(edit self, cue: Cue) {
     :crash => @coordinator.restart()
   }
 
-  @sent.append(outbox)
+  @sent.extend(outbox)
+  proof coordinator_keeps_track(@clusters, earlier, scene_of(@servers, @sent, @coordinator))
 }
 
 pub fn Fleet.approve(edit self, id: ClusterId) {
@@ -213,10 +246,16 @@ pub fn Fleet.approve(edit self, id: ClusterId) {
   @approved[id] = offered
 }
 
-// Starts a blank server with a new name, in the same cluster as `beside`.
+// Starts a blank server in the same cluster as `beside`. Its name has to be new: a server that took
+// over an old voter's name could elect itself while it was still copying that part of the log.
 pub fn Fleet.add_blank(edit self, name: Name, beside: Name, batch_size: BatchSize) {
+  proved require every _, state in @clusters.by_id { is_new_to(state.history.base, name) }
+
+  spec earlier = scene_of(@servers, @sent, @coordinator)
   if @servers.has(name) { return }
-  cluster = @servers.get(beside)?.cluster else return
-  @servers[name] = Server(name, cluster, Disk {}, batch_size)
-  @coordinator.enroll(name, cluster)
+  home = @servers.get(beside)?.cluster else return
+  @servers[name] = Server(name, home, Disk {}, batch_size)
+  @coordinator.enroll(name, home)
+  spec later = scene_of(@servers, @sent, @coordinator)
+  @clusters = proof_only(@clusters.after_adding(earlier, later, @servers[name]))
 }

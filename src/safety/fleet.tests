@@ -1,5 +1,4 @@
 // A fleet in which nothing could happen would keep every rule, so this takes one through a flood.
-import ../samples { disk_of_five }
 
 // Lets time pass for these servers and the coordinator, and delivers what they send each other.
 fn Fleet.run(edit self, names: [Name], ticks: Int) {
@@ -9,7 +8,7 @@ fn Fleet.run(edit self, names: [Name], ticks: Int) {
     @cue(:tick)
     while next < @sent.size {
       if names.has(@sent[next].to) {
-        @deliver_to_server(next)
+        @deliver_to_server(@sent[next].to, next)
       } else {
         @deliver_to_coordinator(next)
       }
@@ -25,7 +24,7 @@ fn Fleet.knows(self, name: Name, cargo: Text) -> Bool {
 }
 
 test "a fleet commits, recovers, grows and shuts out an old member, whatever arrives again" {
-  var fleet = Fleet(["a", "b", "c", "d", "e"], disk_of_five(0, 1, []), 8)
+  var fleet = Fleet(["a", "b", "c", "d", "e"], 8)
   fleet.run(["a", "b", "c"], 30)
   fleet.prompt("a", :write("tea"))
   fleet.run(["a", "b", "c"], 10)
@@ -41,7 +40,7 @@ test "a fleet commits, recovers, grows and shuts out an old member, whatever arr
   fleet.run(["a", "b", "c", "f"], 30)
 
   for at in 0..fleet.sent.size {
-    fleet.deliver_to_server(at)
+    fleet.deliver_to_server(fleet.sent[at].to, at)
     fleet.deliver_to_coordinator(at)
   }
 
