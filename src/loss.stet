@@ -153,7 +153,7 @@ fn call_witnesses(recovery: Plan, coordinator: Coordinator) -> (List<Report>, Li
   (witnesses, unheard)
 }
 
-spec fn accounts_for(witness: Report, history: [Entry], stranded: [Finding]) -> Bool {
+pub spec fn accounts_for(witness: Report, history: [Entry], stranded: [Finding]) -> Bool {
   every at, entry in witness.disk.log.entries {
     history.get(at) == entry
       or any found in stranded { found.number == at + 1 and found.entry == entry }

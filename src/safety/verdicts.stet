@@ -1,0 +1,154 @@
+// The loss report is true of the servers themselves, including those that it hasn't heard from.
+import ../log { Entry, Name }
+import ../loss { Finding, is_founded, is_left_behind, rules_out, witnesses_of }
+import ../plan { Plan, Report }
+import ./cluster { log_fits }
+import ./fleet { Fleet, home_of, scene_of }
+import ./steps { nodes_agree }
+import ./theorems { is_tracked }
+
+// A server of the old cluster has committed the entry: either one that's still in it, or a survivor
+// before it left. No server forgets a commit, so this covers all of the past.
+pub spec fn was_committed(state: Fleet, recovery: Plan, at: Int, entry: Entry) -> Bool {
+  (any survivor in recovery.survivors { survivor.disk.has_committed(at, entry) })
+    or any _, server in state.servers {
+      server.cluster == recovery.replaces() and server.replica.disk.has_committed(at, entry)
+    }
+}
+
+spec fn is_true(found: Finding, state: Fleet, recovery: Plan) -> Bool {
+  found.fate is :unknown
+    or (found.fate is :committed) == was_committed(state, recovery, found.number - 1, found.entry)
+}
+
+// "Was committed" and "was never committed" are never wrong.
+pub proof fn verdicts_are_true(state: Fleet, recovery: Frozen<Plan>) {
+  require state.coordinator.applied.has(recovery)
+  claim if loss.assess(recovery, state.coordinator) returns losses {
+    (every found in losses.uncertain { is_true(found, state, recovery) })
+      and every found in losses.stranded { is_true(found, state, recovery) }
+  }
+
+  if loss.assess(recovery, state.coordinator) returns losses {
+    is_everyone = losses.unheard.is_empty()
+    prove if is_everyone { has_heard_everyone(state, recovery) }
+    prove every found in losses.uncertain { is_true(found, state, recovery) } by {
+      founded_is_true(state, recovery, found, is_everyone)
+    }
+
+    prove every found in losses.stranded { is_true(found, state, recovery) } by {
+      founded_is_true(state, recovery, found, is_everyone)
+    }
+  }
+}
+
+// Rule 6. All that's on the disk of any server of the old cluster is kept or listed as stranded,
+// unless the report names that server as not heard from.
+pub proof fn nothing_is_lost_silently(state: Fleet, recovery: Frozen<Plan>, name: Name) {
+  require state.coordinator.applied.has(recovery)
+  require state.servers.get(name)?.cluster == recovery.replaces()
+  claim if loss.assess(recovery, state.coordinator) returns losses {
+    losses.unheard.has(name)
+      or loss.accounts_for(state.servers[name].report(), recovery.history, losses.stranded)
+  }
+
+  old_server_is_known(state, recovery, name)
+}
+
+spec fn has_heard_everyone(state: Fleet, recovery: Plan) -> Bool {
+  every name, _ in state.coordinator.roster {
+    if is_left_behind(name, recovery, state.coordinator) { state.coordinator.returned.has(name) }
+  }
+}
+
+proof fn old_server_is_known(state: Fleet, recovery: Frozen<Plan>, name: Name) {
+  require state.coordinator.applied.has(recovery)
+  require state.servers.get(name)?.cluster == recovery.replaces()
+
+  spec server = state.servers[name]
+  claim recovery.survivors.has(server.report()) or is_left_behind(name, recovery, state.coordinator)
+  claim if state.coordinator.returned.get(name) is some(report) { report.value == server.report() }
+
+  prove every past in state.coordinator.applied {
+    if past.replaces() == recovery.replaces() { past == recovery }
+  }
+
+  if server.standing != :held(recovery) {
+    prove not recovery.voters().has(name)
+    prove home_of(server, state.coordinator) == server.cluster
+  }
+}
+
+// A witness is a survivor, or else a server that's still just as it reported.
+proof fn witness_is_real(state: Fleet, recovery: Frozen<Plan>, witness: Report) {
+  require state.coordinator.applied.has(recovery),
+    witnesses_of(recovery, state.coordinator).has(witness)
+  claim witness.cluster == recovery.replaces() and state.clusters.confirms(witness)
+  claim recovery.survivors.has(witness)
+    or (state.servers.get(witness.name) is some(server) and server.is_described_by(witness))
+
+  prove recovery.survivors.has(witness) or any name, report in state.coordinator.returned {
+    is_left_behind(name, recovery, state.coordinator) and report.value == witness
+  }
+
+  is_tracked(state, witness.name)
+}
+
+// A cluster's logs agree on what's committed, and their terms never fall.
+proof fn ruled_out_is_uncommitted(
+  state: Fleet,
+  witness: Report,
+  other: Report,
+  at: Int,
+  entry: Entry,
+) {
+  require state.clusters.confirms(witness),
+    state.clusters.confirms(other),
+    other.cluster == witness.cluster
+  require rules_out(witness.disk, at, entry)
+  claim not other.disk.has_committed(at, entry)
+
+  unfold state.clusters.tracks(scene_of(state.servers, state.sent, state.coordinator))
+  home = state.clusters.by_id[witness.cluster]
+  prove home.is_sound()
+  prove log_fits(home.history, home.nodes[other.name])
+  nodes_agree(home, home.nodes[witness.name], home.nodes[other.name])
+}
+
+proof fn founded_is_true(state: Fleet, recovery: Frozen<Plan>, found: Finding, is_everyone: Bool) {
+  require state.coordinator.applied.has(recovery),
+    if is_everyone { has_heard_everyone(state, recovery) }
+  require is_founded(found, witnesses_of(recovery, state.coordinator), is_everyone)
+  claim is_true(found, state, recovery)
+
+  (at, entry) = (found.number - 1, found.entry)
+  heard = witnesses_of(recovery, state.coordinator)
+  prove every witness in heard {
+    if witness.disk.has_committed(at, entry) { was_committed(state, recovery, at, entry) }
+  } by {
+    witness_is_real(state, recovery, witness)
+  }
+
+  prove every witness in heard {
+    if rules_out(witness.disk, at, entry) { not was_committed(state, recovery, at, entry) }
+  } by {
+    witness_is_real(state, recovery, witness)
+    prove every survivor in recovery.survivors { not survivor.disk.has_committed(at, entry) } by {
+      witness_is_real(state, recovery, survivor)
+      ruled_out_is_uncommitted(state, witness, survivor, at, entry)
+    }
+
+    prove every name, server in state.servers {
+      if server.cluster == recovery.replaces() { not server.replica.disk.has_committed(at, entry) }
+    } by {
+      is_tracked(state, name)
+      ruled_out_is_uncommitted(state, witness, server.report(), at, entry)
+    }
+  }
+
+  prove every name, server in state.servers {
+    if is_everyone and server.cluster == recovery.replaces() { heard.has(server.report()) }
+  } by {
+    old_server_is_known(state, recovery, name)
+  }
+}
