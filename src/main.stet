@@ -6,10 +6,14 @@ import cli
 import io
 import printf
 import system
+import ./coordinator
 import ./network { Percent }
 import ./script { Mistake }
 import ./session { Session }
 import ./world { Conditions }
+
+// Only a script's command can approve a plan.
+claim never uses coordinator.Coordinator.approve except [Session.run]
 
 // Simulates a cluster of cargo log servers, and its recovery after most of them are lost.
 data Options {

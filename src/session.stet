@@ -17,6 +17,9 @@ pub fn Session.new(conditions: Conditions) -> Session { Session { conditions } }
 
 // Returns the lines to print. Fails only with a Mistake.
 pub fn Session.run(edit self, command: Command) -> Text {
+  // No plan is approved unless the operator's command names it.
+  claim before coordinator.Coordinator.approve(_, id) { command == :approve(id) }
+
   if edit @world is some(scene) {
     answer = obey(edit scene, command) catch refusal {
       match refusal {
