@@ -71,6 +71,7 @@ test "only a leader takes a write" {
   var replica = elected(disk_of_five(0, 1, []))
   _ = replica.hear("b", 2, :declined(1))
   expect replica.write("tea") fails :not_leader
+  expect replica.change_voters(["a"]) fails :not_leader
 }
 
 test "a change needs both majorities, and a leader that it removes steps down at the end" {

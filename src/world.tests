@@ -2,7 +2,7 @@
 // rules in NOTES.md after each tick.
 import ./log { Entry }
 import ./loss
-import ./plan { Report }
+import ./plan { Plan, Report }
 
 const first_names: List<Name> = ["a", "b", "c", "d", "e", "f", "g", "h", "i"]
 
@@ -70,6 +70,7 @@ fn Audit.check_notice(edit self, told: Notice) {
   @notices.push(told)
   if told is :drawn(id) and @world.coordinator.stage is :proposed(proposed) {
     @drawn[id] = proposed.voters().map(name => @world.server(name).report())
+    @expect_true_verdicts(proposed)  // The operator reads these before approving.
   }
 
   :applied(id) = told else return
@@ -97,6 +98,16 @@ fn Audit.write(edit self, via: Name) -> Text? {
 
 fn Audit.change_voters(edit self, via: Name, voters: [Name]) {
   blanks = voters.filter(name => not @world.servers.has(name))
+
+  // The proof of agreement takes it that no log already names a server that's only now started.
+  for _, server in @world.servers {
+    for entry in server.replica.disk.log.entries {
+      if entry.record is :members(members) {
+        expect not members.names().any(name => blanks.has(name))
+      }
+    }
+  }
+
   leader = @world.change_voters(via, voters) catch _ { return }
   edit books = @books.get(@world.server(leader).cluster) else panic("every cluster has books")
   books.members.extend(blanks)
@@ -205,13 +216,19 @@ fn Audit.expect_honest_reports(edit self) {
       }
     }
 
-    expect applied.history[..applied.known_committed] == ledger[..applied.known_committed]
     @stranded_fates.extend(losses.stranded.map(found => found.fate))
-    for found in losses.uncertain + losses.stranded {
-      was_committed = ledger.get(found.number - 1) == found.entry
-      if found.fate is not :unknown or losses.unheard.is_empty() {
-        expect was_committed == (found.fate is :committed)
-      }
+    @expect_true_verdicts(applied)
+  }
+}
+
+fn Audit.expect_true_verdicts(self, recovery: Plan) {
+  losses = loss.assess(recovery, @world.coordinator)
+  ledger = @books.get(recovery.replaces())?.ledger else panic("every cluster has books")
+  expect recovery.history[..recovery.known_committed] == ledger[..recovery.known_committed]
+  for found in losses.uncertain + losses.stranded {
+    was_committed = ledger.get(found.number - 1) == found.entry
+    if found.fate is not :unknown or losses.unheard.is_empty() {
+      expect was_committed == (found.fate is :committed)
     }
   }
 }
@@ -331,6 +348,10 @@ test "a cluster of any size gets a plan just when half or more of it is lost" {
   taken = audit.write("a")
   audit.survey()
   expect audit.notices.has(:drawn(1)) == (left * 2 <= size)
+  if audit.drawn.get(1) is some(survivors) {
+    expect survivors.map(was => was.name) == first_names[..left]
+  }
+
   expect audit.books.get(0)?.ledger.any(entry => entry.record is :cargo(text) and text == taken)
     == (left * 2 > size)
 }
