@@ -47,3 +47,8 @@ test "a survivor that never got an entry can still found a cluster" {
   drawn = draw(1, [report("f", Disk {})])
   expect drawn.founding_disk().log.entries == [voters(1, ["f"])]
 }
+
+test "a server whose removal is committed isn't the one that they can elect" {
+  disk = disk_of_five(1, 2, [voters(1, ["b"])])
+  expect draw(1, [report("a", disk), report("b", disk)]) fails :can_elect("b")
+}

@@ -356,6 +356,15 @@ test "a cluster of any size gets a plan just when half or more of it is lost" {
     == (left * 2 > size)
 }
 
+test "a crash makes the coordinator forget its survey" {
+  var audit = Audit(5, 1, 0)
+  audit.world.start_survey()
+  audit.world.crash(coordinator_name)
+  audit.world.restart(coordinator_name)
+  audit.wait(200)
+  expect audit.notices.is_empty()
+}
+
 test "two of five commit nothing, and three do" {
   var audit = Audit(5, 1, 0)
   audit.wait(40)
