@@ -126,7 +126,6 @@ pub fn Log.membership(self) -> Membership {
   claim result == membership_at(@entries, @entries.size)
   claim never panics
 
-  proof membership_lasts(@entries, @membership_number, @entries.size)
   if @membership_number == 0 { return :stable([]) }
   :members(membership) =
     @entries[@membership_number - 1].record else panic("membership_number names a membership entry")

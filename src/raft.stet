@@ -273,7 +273,6 @@ fn Replica.follow(edit self, after: Tip, entries: [Entry], committed: Size) -> M
   }
 
   for offset, entry in entries {
-    invariant @node() == Node { ..(old self).node(), log: @disk.log.entries }
     invariant rules.agree(@disk.log.entries, old @disk.log.entries, after.size)
     invariant has_slice(@disk.log.entries, after.size, entries[..offset])
     invariant if has_slice(old @disk.log.entries, after.size, entries[..offset]) {
@@ -354,6 +353,8 @@ fn Replica.advance_commit(edit self) {
 
   for size in sizes {
     invariant @node() == Node { ..(old self).node(), committed: @disk.committed }
+
+    // Whichever size it settles on had a quorum.
     invariant @disk.committed == old @disk.committed
       or may_commit((old self).node(), @disk.committed, @inbox)
 

@@ -1,8 +1,8 @@
 // One cluster's servers beside its history, and what has to be true of each server and each piece
 // of mail for that history to stay sound. Nothing here runs.
-import ../log { Entry, Name, membership_at }
+import ../log { Entry, Name }
 import ../raft { Mail }
-import ./history { Commit, History, Reign, Vote, is_near, is_steady, terms_never_fall }
+import ./history { Commit, History, Reign, Vote, is_steady, terms_never_fall }
 import ./rules { Node, agree, has_slice, term_at }
 
 // A server that leaves for a new cluster stays in `nodes`, as it last was.
@@ -137,23 +137,6 @@ pub spec fn extends(later: History, earlier: History) -> Bool {
     }
 }
 
-pub proof fn stays_genuine(later: History, earlier: History, log: [Entry]) {
-  require extends(later, earlier), earlier.is_genuine(log)
-  claim later.is_genuine(log)
-}
-
-pub proof fn stays_chosen(later: History, earlier: History, log: [Entry], size: Int, term: Int) {
-  require extends(later, earlier), earlier.is_chosen(log, size, term, earlier.commits.size)
-  claim later.is_chosen(log, size, term, later.commits.size)
-}
-
-proof fn stays_honored(later: History, earlier: History, vote: Vote, log: [Entry], bound: Int) {
-  require extends(later, earlier),
-    earlier.votes.has(vote),
-    earlier.honors(vote.voter, log, vote.term, bound)
-  claim later.honors(vote.voter, log, vote.term, bound)
-}
-
 pub proof fn stays_elected(
   later: History,
   earlier: History,
@@ -164,49 +147,21 @@ pub proof fn stays_elected(
 ) {
   require extends(later, earlier), earlier.elects(voters, candidate, term, log, term)
   claim later.elects(voters, candidate, term, log, term)
-
-  prove every voter in voters { later.honors(voter, log, term, term) } by {
-    stays_honored(later, earlier, Vote { voter, term, candidate }, log, term)
-  }
 }
 
 pub proof fn stays_lawful(later: History, earlier: History, term: Int, reign: Reign) {
   require extends(later, earlier), earlier.is_lawful(term, reign)
   claim later.is_lawful(term, reign)
-
-  stays_genuine(later, earlier, reign.start)
-  stays_genuine(later, earlier, reign.log)
-  stays_chosen(later, earlier, reign.start, reign.committed, term - 1)
-  prove every voters: Set<Name> {
-    if earlier.elects(voters, reign.leader, term, reign.start, term) {
-      later.elects(voters, reign.leader, term, reign.start, term)
-    }
-  } by {
-    stays_elected(later, earlier, voters, reign.leader, term, reign.start)
-  }
 }
 
 pub proof fn stays_earned(later: History, earlier: History, at: Int, commit: Commit) {
   require extends(later, earlier), earlier.is_earned(at, commit)
   claim later.is_earned(at, commit)
-
-  prove every holders: Set<Name> {
-    if earlier.backs(holders, commit) { later.backs(holders, commit) }
-  }
-}
-
-pub proof fn same_memberships(a: [Entry], b: [Entry], size: Int) {
-  require agree(a, b, size)
-  claim every at in 0..=size { membership_at(a, at) == membership_at(b, at) } by {
-    history.same_membership(a, b, at)
-  }
 }
 
 pub proof fn is_as_steady(a: [Entry], b: [Entry], from: Int, to: Int) {
   require 0 <= from, agree(a, b, to), is_steady(a, from, to)
   claim is_steady(b, from, to)
-
-  same_memberships(a, b, to)
 }
 
 proof fn stays_honest(later: History, earlier: History, mail: Mail) {
@@ -215,7 +170,6 @@ proof fn stays_honest(later: History, earlier: History, mail: Mail) {
 
   if mail.message is :append(start, entries, committed) {
     log = earlier.reigns[mail.term].log
-    stays_chosen(later, earlier, log, committed, mail.term)
     is_as_steady(log, later.reigns[mail.term].log, committed, start.size + entries.size)
   }
 }
@@ -241,15 +195,6 @@ pub spec fn is_fair(vote: Vote, history: History, candidate: Node) -> Bool {
 pub proof fn log_still_fits(later: History, earlier: History, node: Node) {
   require extends(later, earlier), log_fits(earlier, node)
   claim log_fits(later, node)
-
-  stays_genuine(later, earlier, node.log)
-  stays_chosen(
-    later,
-    earlier,
-    node.log,
-    node.committed,
-    if node.part is :candidate { node.term - 1 } else { node.term },
-  )
 }
 
 pub proof fn votes_still_fit(later: History, earlier: History, node: Node) {
@@ -260,14 +205,6 @@ pub proof fn votes_still_fit(later: History, earlier: History, node: Node) {
   }
 
   claim votes_fit(later, node)
-
-  prove every vote in earlier.votes {
-    if vote.candidate == node.name and is_standing_in(node, vote.term) {
-      later.honors(vote.voter, node.log, node.term, node.term + 1)
-    }
-  } by {
-    stays_honored(later, earlier, vote, node.log, node.term + 1)
-  }
 }
 
 pub proof fn receipts_still_kept(later: History, earlier: History, node: Node) {

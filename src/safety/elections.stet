@@ -2,11 +2,11 @@
 import ../log { Entry, Name, membership_at }
 import ../raft { Mail }
 import ./cluster {
-  Cluster, is_new_to, keeps_receipts, log_still_fits, receipts_still_kept, stays_chosen,
-  stays_elected, stays_genuine, votes_still_fit,
+  Cluster, is_new_to, keeps_receipts, log_still_fits, receipts_still_kept, stays_elected,
+  votes_still_fit,
 }
 import ./history { History, Reign, Vote, terms_never_fall, winner_is_leader }
-import ./rules { Node, agree, has_vote, reaches, term_at, votes }
+import ./rules { Node, reaches, term_at, votes }
 
 pub spec fn drift(earlier: Cluster, before: Node, after: Node) -> Cluster {
   opaque

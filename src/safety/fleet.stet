@@ -1,7 +1,7 @@
 // The real servers and the real coordinator, on the worst network there could be: any packet that
 // was ever sent may arrive at any time, any number of times or never. The command doesn't run this.
 // It's here so that the claims below, which are about all the nodes together, hold of every run.
-import ../coordinator { Coordinator, counts_as_holding, newest_cluster }
+import ../coordinator { Coordinator, newest_cluster }
 import ../log { Name }
 import ../network { Packet }
 import ../plan { ClusterId, Plan }
@@ -185,6 +185,9 @@ pub fn Fleet.deliver_to_server(edit self, name: Name, at: Size) {
   spec before = server
   server.receive(packet.body, edit outbox)
   prove server.cluster >= before.cluster
+
+  // Whether it holds, joins or is released, the roster already says where it belongs.
+  prove home_of(server, @coordinator) == home_of(before, @coordinator)
   prove every past in @coordinator.applied {
     if is_bound_by(before, past) { is_bound_by(server, past) }
   } by {

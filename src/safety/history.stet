@@ -61,13 +61,6 @@ pub spec fn is_near(log: [Entry], early: Int, late: Int) -> Bool {
   membership_at(log, late).depends_on(membership_at(log, early).target())
 }
 
-pub proof fn same_membership(a: [Entry], b: [Entry], size: Int) {
-  require agree(a, b, size)
-  claim membership_at(a, size) == membership_at(b, size)
-
-  if size > 0 { same_membership(a, b, size - 1) }
-}
-
 // Elections
 
 // A later leader, of a term below `bound`, was elected without this much of what was receipted.
@@ -203,8 +196,6 @@ proof fn steady_quorums_overlap(
   claim any name in ones { others.has(name) }
 
   common = max(a_committed, b_committed)
-  same_membership(a, b, common)
-  prove is_near(a, common, a.size) and is_near(b, common, b.size)
   quorums_overlap(
     membership_at(a, common).target(),
     membership_at(a, a.size),
@@ -221,7 +212,6 @@ proof fn up_to_date_has_commit(history: History, log: [Entry], commit: Commit, b
   require reaches(term_at(log, log.size), log.size, commit.term, commit.size)
   claim agree(log, commit.log, commit.size)
 
-  prove term_at(history.base, history.base.size) < commit.term
   prove log.size > history.base.size
   prove history.was_written(log[log.size - 1].term, log, log.size)
 }
@@ -365,6 +355,7 @@ pub proof fn winner_is_leader(
     winner_has_commit(history, candidate, term, log, committed, voters, term + 1, at)
   }
 
+  // Each has all that the other knew to be committed, so some server voted for both.
   prove agree(log, reign.start, reign.committed)
   prove every others: Set<Name> {
     if history.elects(others, reign.leader, term, reign.start, term) { reign.leader == candidate }

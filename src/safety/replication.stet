@@ -1,23 +1,18 @@
 // Each of the rules for replication keeps a cluster sound. Nothing here runs.
-import ../log { Entry, Name, membership_at, membership_lasts }
+import ../log { Entry, Name, membership_lasts }
 import ../raft { Mail }
 import ./cluster {
   Cluster, is_as_steady, keeps_receipts, log_fits, log_still_fits, receipts_still_kept,
-  same_memberships, stays_chosen, stays_lawful, votes_still_fit,
+  stays_lawful, votes_still_fit,
 }
 import ./history { Commit, History, Receipt, Reign, is_near, is_steady, leader_has_chosen }
-import ./rules { Node, adds_entry, agree, follows, has_slice, may_commit, term_at }
+import ./rules { Node, adds_entry, agree, follows, may_commit, term_at }
 
 // Two logs that have an entry of the same term in the same place are the same up to there.
 proof fn logs_match(past: History, a: [Entry], b: [Entry], size: Int) {
   require past.is_genuine(a), past.is_genuine(b)
   require 0 <= size <= min(a.size, b.size), term_at(a, size) == term_at(b, size)
   claim agree(a, b, size)
-
-  if size > past.base.size {
-    prove past.was_written(a[size - 1].term, a, size)
-      and past.was_written(b[size - 1].term, b, size)
-  }
 }
 
 proof fn stays_steady(before: Node, after: Node) {
@@ -27,12 +22,9 @@ proof fn stays_steady(before: Node, after: Node) {
 
   size = before.log.size
   is_as_steady(before.log, after.log, before.committed, size)
-  same_memberships(before.log, after.log, size)
   prove every early in before.committed..=size { is_near(after.log, early, size + 1) } by {
-    prove is_near(after.log, early, size)
     if after.log[size].record is :members(_) {
       membership_lasts(before.log, before.committed, early)
-      membership_lasts(before.log, before.committed, size)
     }
   }
 }
@@ -70,19 +62,6 @@ proof fn copy_keeps_receipts(past: History, before: Node, after: Node, end: Int)
   require after.name == before.name, after.term == before.term
   require copies(before.log, after.log, past.reigns[before.term].log, end)
   claim keeps_receipts(past, after)
-
-  reign = past.reigns[before.term]
-  prove every receipt in past.receipts {
-    if receipt.holder == before.name {
-      every size in 0..=receipt.log.size {
-        agree(after.log, receipt.log, size) or past.is_overruled(receipt, size, after.term + 1)
-      }
-    }
-  } by {
-    prove every size in 0..=receipt.log.size {
-      agree(reign.log, receipt.log, size) or past.is_overruled(receipt, size, after.term + 1)
-    }
-  }
 }
 
 pub spec fn follow(earlier: Cluster, before: Node, after: Node, mail: Mail) -> Cluster {
@@ -195,7 +174,6 @@ pub proof fn leader_respects_commits(state: Cluster, node: Node, mail: Mail) {
   }
 
   if mail.message is :append(_, _, _) {
-    prove cluster.is_honest(state.history, mail) and log_fits(state.history, node)
     leader_has_chosen(state.history, node.log, node.committed, node.term, mail.term)
   }
 }

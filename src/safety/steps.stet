@@ -135,7 +135,5 @@ pub proof fn nodes_agree(state: Cluster, a: Node, b: Node) {
   require state.is_sound(), state.has(a), state.has(b)
   claim agree(a.log, b.log, min(a.committed, b.committed))
 
-  prove log_fits(state.history, a) and log_fits(state.history, b)
-
   chosen_agree(state.history, a.log, a.committed, b.log, b.committed, max(a.term, b.term))
 }

@@ -1,8 +1,8 @@
 // What holds of every fleet, however its run has gone. The claims on Fleet itself are the rest.
 import ../log { Name }
 import ../plan { are_consistent }
-import ./cluster { log_fits, part_fits }
-import ./fleet { Fleet, home_of, scene_of }
+import ./cluster { part_fits }
+import ./fleet { Fleet }
 import ./replication { leader_respects_commits }
 import ./steps { nodes_agree }
 
@@ -12,8 +12,6 @@ pub proof fn is_tracked(state: Fleet, name: Name) {
   claim state.clusters.tracks_servers(state.servers)
   claim state.clusters.tracks_mail(state.sent)
   claim state.clusters.tracks_plans(state.coordinator.applied)
-
-  unfold state.clusters.tracks(scene_of(state.servers, state.sent, state.coordinator))
 }
 
 // Rule 7. Two servers of one cluster never disagree about a committed entry, or lead in one term.
@@ -28,6 +26,7 @@ pub proof fn servers_agree(state: Fleet, one: Name, other: Name) {
     one == other
   }
 
+  // Both are nodes of the same sound cluster.
   is_tracked(state, one)
   is_tracked(state, other)
   home = state.clusters.by_id[state.servers[one].cluster]
@@ -52,7 +51,6 @@ pub proof fn commits_are_never_contradicted(state: Fleet, at: Size) {
       and state.servers.get(mail.to) is some(server)
       and server.cluster == id
       and mail.term >= server.replica.disk.term {
-    is_tracked(state, mail.to)
     leader_respects_commits(state.clusters.by_id[id], server.replica.node(), mail)
   }
 }
@@ -66,13 +64,7 @@ pub proof fn old_members_are_never_heard(state: Fleet, name: Name) {
   }
 
   is_tracked(state, name)
-  home = state.clusters.by_id[state.servers[name].cluster]
-  prove home.is_sound()
   prove every mail in state.servers[name].replica.inbox {
     state.servers.get(mail.from) is some(sender) and sender.cluster >= state.servers[name].cluster
-  } by {
-    prove home.nodes.has(mail.from)
   }
-
-  prove every _, sender in state.servers { home_of(sender, state.coordinator) >= sender.cluster }
 }

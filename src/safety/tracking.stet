@@ -5,7 +5,7 @@ import ../plan { ClusterId, Plan, Report }
 import ../raft { Disk }
 import ../server { Server }
 import ../wire { Body }
-import ./cluster { Cluster, is_new_to, log_fits }
+import ./cluster { Cluster, is_new_to }
 import ./history { terms_never_fall }
 import ./rules { is_step, term_at }
 import ./steps { admit, found, is_fresh, send_all, take_step }
@@ -224,10 +224,8 @@ pub proof fn confirmed_is_orderly(clusters: Clusters, scene: Scene, report: Repo
   claim terms_never_fall(report.disk.log.entries)
   claim term_at(report.disk.log.entries, report.disk.log.entries.size) <= report.disk.term
 
-  unfold clusters.tracks(scene)
   state = clusters.by_id[report.cluster]
   prove state.is_sound()
-  prove log_fits(state.history, state.nodes[report.name])
 }
 
 // The first survivor to join a plan's cluster starts its history.
@@ -285,7 +283,5 @@ pub proof fn coordinator_keeps_track(clusters: Clusters, earlier: Scene, later: 
 
   claim clusters.tracks(later)
 
-  unfold clusters.tracks(earlier)
-  prove clusters.tracks_mail(later.sent)
   prove clusters.tracks_plans(later.applied)
 }

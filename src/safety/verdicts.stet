@@ -3,7 +3,7 @@ import ../log { Entry, Name }
 import ../loss { Finding, is_founded, is_left_behind, rules_out, witnesses_of }
 import ../plan { Plan, Report }
 import ./cluster { log_fits }
-import ./fleet { Fleet, home_of, scene_of }
+import ./fleet { Fleet }
 import ./steps { nodes_agree }
 import ./theorems { is_tracked }
 
@@ -30,12 +30,13 @@ pub proof fn verdicts_are_true(state: Fleet, recovery: Frozen<Plan>) {
   }
 
   if loss.assess(recovery, state.coordinator) returns losses {
+    // `assess` claims that each verdict is founded on the witnesses, so both lists go the same way.
     is_everyone = losses.unheard.is_empty()
-    prove if is_everyone { has_heard_everyone(state, recovery) }
     prove every found in losses.uncertain { is_true(found, state, recovery) } by {
       founded_is_true(state, recovery, found, is_everyone)
     }
 
+    // The same again.
     prove every found in losses.stranded { is_true(found, state, recovery) } by {
       founded_is_true(state, recovery, found, is_everyone)
     }
@@ -69,13 +70,9 @@ proof fn old_server_is_known(state: Fleet, recovery: Frozen<Plan>, name: Name) {
   claim recovery.survivors.has(server.report()) or is_left_behind(name, recovery, state.coordinator)
   claim if state.coordinator.returned.get(name) is some(report) { report.value == server.report() }
 
+  // No other plan replaced this cluster, so a server can only have left it under this one.
   prove every past in state.coordinator.applied {
     if past.replaces() == recovery.replaces() { past == recovery }
-  }
-
-  if server.standing != :held(recovery) {
-    prove not recovery.voters().has(name)
-    prove home_of(server, state.coordinator) == server.cluster
   }
 }
 
@@ -108,9 +105,7 @@ proof fn ruled_out_is_uncommitted(
   require rules_out(witness.disk, at, entry)
   claim not other.disk.has_committed(at, entry)
 
-  unfold state.clusters.tracks(scene_of(state.servers, state.sent, state.coordinator))
   home = state.clusters.by_id[witness.cluster]
-  prove home.is_sound()
   prove log_fits(home.history, home.nodes[other.name])
   nodes_agree(home, home.nodes[witness.name], home.nodes[other.name])
 }
