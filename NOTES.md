@@ -20,6 +20,8 @@
 - There's no plan if the survivors can still elect a leader, or if they disagree about a committed entry.
 - "Changed" means any change of term, vote, log, commit point or cluster. A restart alone isn't one, and nor is the return of a server that isn't in the plan.
 - A held server takes no writes, and waits for the coordinator however long that takes. A leader that's released has to be elected again.
+- An entry "was committed" if some server of the old cluster marked it so. One that merely reached a majority wasn't.
+- The verdicts shown with a plan are as of its survey. If a survivor has moved on since, the plan will be refused.
 - `plan` cancels any plan that's still open, even if it then finds no new one.
 - Plan N founds cluster N. Numbers aren't reused, so a refused plan leaves a gap.
 - The name of a server of another cluster is refused as a voter. To reuse the machine, add it blank under a new name.

@@ -46,15 +46,45 @@ With no file it reads standard input a line at a time, so you can read a plan be
 4. Raft's messages carry their cluster's number. A server of an older cluster is told that it's shut out, and hands in its log for the report (src/loss.stet).
 
 ## What's proved, and what's tested
-Proved of each node's rules, for any messages in any order:
-- A plan keeps every entry that a survivor reported as committed, in its place, and calls no other entry known. Its history is the most up-to-date survivor's log that does so. A server that joins starts with all of that history.
-- The coordinator applies a plan only if the operator approved it and every survivor said that it's holding for it. A survivor's refusal before then ends the plan. Nobody is told to join under a plan that wasn't applied.
-- A server holds, and joins, only if it's exactly as the plan describes it. There's no other way for it to change cluster.
-- A server's Raft messages bear its own cluster's number, and it neither counts another cluster's votes nor gives that cluster one. A server that's shut out stays out.
-- Every entry that a survivor reported or an old member handed in is either kept or found to be stranded, and every other old member is named as not heard from.
+These are proved of the servers and the coordinator together, for any number of servers, any crashes and membership changes, and a network that loses, repeats and reorders whatever it likes. They're numbered as in NOTES.md.
 
-Checked at run time: a server never overwrites an entry that it knows to be committed. It would panic first.
+1. A server answers a survey with just what's on its disk, and every server whose answer arrives in time is in the plan. The plan keeps every entry that a survivor reported as committed, in its place, and calls no other entry known. Its history is the most up-to-date survivor's log that does so, and a survivor that joins has all of it committed from then on.
+2. A plan is approved only by an `approve` command that names it. No server is asked to hold for any other plan. A server joins only when it's told to, and is told to only once the plan is applied.
+3. A plan is applied only if each survivor's disk is, at that moment, exactly as the plan describes it. It's applied as soon as all have said that they're holding, and one refusal before then ends it.
+4. A server that's left behind never gets into a later cluster, and none of its Raft messages, votes included, ever counts there. Only a server whose cluster has been replaced is shut out, and it stays out.
+5. A held server changes nothing on its disk until it's told what became of that very plan. Nobody is released from a plan that was applied, so each of its survivors has either joined or is still held for it. A plan only ever replaces the current cluster, so none is replaced twice.
+6. Every entry of a survivor, or of any server that's still in the old cluster, is either kept or found to be stranded, unless that server is named as not heard from. Nothing that's kept is called stranded.
+7. Two servers of one cluster never disagree about a committed entry, and never lead in the same term. No server forgets or changes an entry that it knows to be committed. A follower would panic first, and it's proved that no leader asks it to.
 
-Only tested, by examples and by random faults with an auditor that sees every disk (src/world.tests): that these rules add up across a cluster. That covers Raft's agreement, that an interrupted recovery ends with all of its survivors or none, that a cluster is replaced only once, and that survivors do get a plan and commit again. Collecting the reports, the verdicts such as "was committed", the simulator and the printed text are also only tested.
+The uncertain entries are proved to be exactly the kept ones past those known to be committed. Each verdict is proved to rest on the logs of the survivors and of the old servers that came back:
 
-Not simulated: damaged disks, torn writes and nodes that lie. A node saves each step whole before it sends anything.
+| Verdict | What it rests on |
+|-|-|
+| was committed | One of those servers has committed it. |
+| was never committed | One of them has committed another entry in its place, or a later term's entry before it. Or every old server has reported, and none has committed it. |
+| may have been committed | None of them has committed it, and some old server hasn't reported. |
+
+Once a plan is applied, the first two verdicts are also proved to be true of the whole old cluster, including the servers that haven't been heard from.
+
+**Where the proofs stop.**
+- They're about the real servers and coordinator, as driven by src/safety/fleet.stet. That the command's simulator (src/world.stet) drives them in no other way is only tested.
+- They assume that a blank server's name isn't already in its cluster's founding log. That the simulator keeps to this is only tested.
+- They assume that a node saves each step whole before it sends anything. Damaged disks, torn writes and nodes that lie aren't simulated either.
+- They say what never happens, and cover only the steps that don't panic.
+
+**Only tested,** by examples and by random faults in clusters of one to nine servers, with an auditor that sees every disk (src/world.tests):
+- That things get done: a leader is elected, survivors get a plan, an interrupted recovery ends, and old members are shut out and hand in their logs.
+- Judging whether the survivors can still elect a leader.
+- That the verdicts shown with a plan, before it's applied, are true of the old cluster.
+- Reading the script, and the printed text.
+
+### Finding your way in the proofs
+A claim about one node is beside its code. The rest is in src/safety/, none of which runs in the command.
+
+| File | What it has |
+|-|-|
+| fleet.stet, theorems.stet, verdicts.stet | The rules above, as claims about all the nodes. Start here. A new action of a server or the coordinator is covered only once fleet.stet calls it. |
+| rules.stet | Raft's rules for one server, which src/raft.stet is proved to follow. |
+| history.stet | Why elections and commits that keep those rules never disagree. |
+| cluster.stet, elections.stet, replication.stet, steps.stet | Why each step keeps such a history. |
+| tracking.stet | What ties a history to each cluster of real servers. |
