@@ -50,7 +50,7 @@ These are proved of the servers and the coordinator together, for any number of 
 
 1. A server answers a survey with just what's on its disk, and every server whose answer arrives in time is in the plan. The plan keeps every entry that a survivor reported as committed, in its place, and calls no other entry known. Its history is the most up-to-date survivor's log that does so, and a survivor that joins has all of it committed from then on.
 2. A plan is approved only by an `approve` command that names it. No server is asked to hold for any other plan. A server joins only when it's told to, and is told to only once the plan is applied.
-3. A plan is applied only if each survivor's disk is, at that moment, exactly as the plan describes it. It's applied as soon as all have said that they're holding, and one refusal before then ends it.
+3. A plan is applied only if each survivor's disk is, at that moment, exactly as the plan describes it. It's applied as soon as all have said that they're holding, since the coordinator last started, and one refusal before then ends it.
 4. A server that's left behind never gets into a later cluster, and none of its Raft messages, votes included, ever counts there. Only a server whose cluster has been replaced is shut out, and it stays out.
 5. A held server changes nothing on its disk until it's told what became of that very plan. Nobody is released from a plan that was applied, so each of its survivors has either joined or is still held for it. A plan only ever replaces the current cluster, so none is replaced twice.
 6. Every entry of a survivor, or of any server that's still in the old cluster, is either kept or found to be stranded, unless that server is named as not heard from. Nothing that's kept is called stranded.
