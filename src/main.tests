@@ -45,6 +45,16 @@ test "a write is replicated, and a minority's stays uncertain" with scenarios {
   )
 }
 
+test "a leader that was replaced doesn't announce a commit of the cargo that it lost"
+    with scenarios {
+  expect_story("servers a b c; wait; isolate a; at a write tea; wait; heal; wait; log a", [
+    "a takes it as entry 3.",
+    "c commits entry 3 in cluster 0",
+    "> heal\n> wait\n> log a",
+    "entry 3  term 2  (c was elected)  committed",
+  ])
+}
+
 test "status lists each server" with scenarios {
   expect_ending(
     "servers a b c d; wait; crash d; isolate c; wait; at c write tea; status",
