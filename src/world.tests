@@ -38,10 +38,7 @@ fn Audit.new(size: ClusterSize, seed: Int, drops: Percent) -> Audit {
 fn Audit.wait(edit self, ticks: Int) {
   for _ in 0..ticks {
     @world.tick()
-    for (_, event) in @world.take_events() {
-      if event is :notice(told) { @check_notice(told) }
-    }
-
+    for (_, event) in @world.take_events() { @check_event(event) }
     for name, server in @world.servers {
       edit books = @books.get(server.cluster) else panic("{name} joined a cluster without a plan")
       books.check(server)
@@ -64,6 +61,31 @@ fn Books.check(edit self, server: Server) {
   shared_size = min(disk.committed, @ledger.size)
   expect disk.log.entries[..shared_size] == @ledger[..shared_size]
   @ledger.extend(disk.log.entries[shared_size..disk.committed])
+}
+
+// Expects that what the person watching is told has really happened.
+fn Audit.check_event(edit self, event: Event) {
+  match event {
+    :elected(leader, cluster, term) => {
+      edit books = @books.get(cluster) else panic("every cluster has books")
+      expect books.leaders.get_or_insert(term, leader) == leader
+    }
+    // A leader commits only up to an entry that it took itself.
+    :committed(leader, cluster, _, last) => {
+      entry = @world.server(leader).replica.disk.committed_entries()[last - 1]
+      expect @books.get(cluster)?.leaders.get(entry.term) == leader
+    }
+    :held(_, id) => expect @approved.has(id)
+    :released(name) => expect @home_of(name) == @world.server(name).cluster
+    :joined(name, cluster) => expect @world.server(name).cluster == cluster
+    :shut_out(name) => expect @world.server(name).standing is :shut_out(_)
+    :notice(told) => @check_notice(told)
+  }
+}
+
+// The latest cluster that this server was made a member of.
+fn Audit.home_of(self, name: Name) -> ClusterId? {
+  @books.keys().last_where(id => @books.get(id)?.members.has(name) == true)
 }
 
 fn Audit.check_notice(edit self, told: Notice) {
@@ -194,8 +216,7 @@ fn Audit.expect_settled(edit self) {
     is_old = server.cluster != @books.keys().last()
     expect if is_old { server.standing is :shut_out(_) } else { server.standing is :active }
     expect @world.coordinator.returned.has(name) == is_old
-    expect server.cluster
-      == @books.keys().last_where(id => @books.get(id)?.members.has(name) == true)
+    expect server.cluster == @home_of(name)
   }
 }
 
