@@ -123,7 +123,9 @@ fn changes(name: Name, before: Glance, after: Glance) -> List<Event> {
     events.push(:elected(name, after.cluster, after.term))
   }
 
-  if before.is_leader and after.committed > before.committed {
+  // In a later term, it has only learned what another leader committed, perhaps in place of its
+  // own.
+  if before.is_leader and after.term == before.term and after.committed > before.committed {
     events.push(:committed(name, after.cluster, before.committed + 1, after.committed))
   }
 
