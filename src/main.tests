@@ -16,9 +16,9 @@ fn expect_ending(commands: Str, ending: Str) {
 }
 
 // Expects that the script runs to its end, and prints these pieces in this order.
-fn expect_story(commands: Str, pieces: [Str]) {
+fn expect_story(commands: Str, pieces: [Str], seed: Int = 1) {
   with_tool(() => {
-    ran = run_command("", input: commands.replace("; ", "\n"))
+    ran = run_command("--seed {seed}", input: commands.replace("; ", "\n"))
     expect (ran.exit_code, ran.stderr) == (0, "")
     var rest = ran.stdout[..]
     for piece in pieces {
@@ -153,6 +153,17 @@ test "an old member can't be made a voter, even to restore a majority" with scen
       "Refused: c belongs to another cluster, and can never vote in a's.",
       "entry 7  term 3  salt                 uncertain",
     ],
+  )
+}
+
+// With this seed, a leads the new cluster a tick before c gives up on it as the old one's leader.
+test "an old member's request doesn't follow its leader into the new cluster" with scenarios {
+  applied = "servers a b c; wait; crash b; isolate c; plan; heal; approve 1; wait until decided"
+  request = each("voters b c", "write tea")
+  expect_story(
+    "{applied}; crash coordinator; wait 2; isolate c; wait 23; heal; at c {request}",
+    ["[234] a leads cluster 1", "Refused: c can't reach a leader."],
+    seed: 1587,
   )
 }
 
