@@ -171,8 +171,17 @@ fn World.leader_via(self, name: Name) -> Name {
   leader
 }
 
+// A request that's made at one server changes no server of any other cluster.
+pub spec fn World.spares_other_clusters(self, before: Map<Name, Server>, via: Name) -> Bool {
+  every name, server in before {
+    before.get(via)?.cluster == server.cluster or identical(@servers.get(name), server)
+  }
+}
+
 // Hands a line of cargo to a leader. Returns that leader, and the entry's number.
 pub fn World.write(edit self, via: Name, cargo: Str) -> (Name, Size) {
+  claim @spares_other_clusters(old @servers, via)
+
   leader = @leader_via(via)
   @step(leader, (edit server, edit _outbox) => server.write(cargo))
   (leader, @server(leader).replica.disk.log.size())
@@ -181,6 +190,8 @@ pub fn World.write(edit self, via: Name, cargo: Str) -> (Name, Size) {
 // Asks a leader to move to these voters, and starts a blank server for each name that's new.
 // Returns that leader.
 pub fn World.change_voters(edit self, via: Name, voters: [Name]) -> Name {
+  claim @spares_other_clusters(old @servers, via)
+
   leader = @leader_via(via)
   @step(leader, (edit server, edit _outbox) => server.change_voters(voters))
   cluster = @server(leader).cluster
