@@ -164,7 +164,9 @@ pub fn World.server(self, name: Name) -> read Server {
 fn World.leader_via(self, name: Name) -> Name {
   if @down.has(name) { fail Obstacle.down(name) }
   leader = @server(name).replica.leader() else fail Obstacle.no_leader(name)
-  if not @network.connects(name, leader) or @server(leader).replica.leader() != leader {
+  is_still_its_leader =
+    @server(leader).cluster == @server(name).cluster and @server(leader).replica.leader() == leader
+  if not is_still_its_leader or not @network.connects(name, leader) {
     fail Obstacle.no_leader(name)
   }
 
