@@ -156,6 +156,12 @@ test "an old member can't be made a voter, even to restore a majority" with scen
   )
 }
 
+test "a survivor that has yet to join isn't called an outsider" with scenarios {
+  applied = "{flooded}; plan; approve 1; wait until decided"
+  expect_ending("{applied}; at b voters b", "Refused: b can't reach a leader.")
+  expect_ending("{applied}; crash b; wait; at b voters a b f", "Refused: b is down.")
+}
+
 // With this seed, a leads the new cluster a tick before c gives up on it as the old one's leader.
 test "an old member's request doesn't follow its leader into the new cluster" with scenarios {
   applied = "servers a b c; wait; crash b; isolate c; plan; heal; approve 1; wait until decided"
