@@ -50,7 +50,7 @@ fn obey(edit scene: World, command: Command) -> Text {
       return "  {leader} takes it as entry {number}.\n"
     }
     :change_voters(via, voters) => {
-      if outsider(scene, known(scene, via), voters) is some(name) {
+      if outsider(scene, scene.leader_via(known(scene, via)), voters) is some(name) {
         return refused("{name} belongs to another cluster, and can never vote in {via}'s")
       }
 
@@ -78,8 +78,8 @@ fn obey(edit scene: World, command: Command) -> Text {
 }
 
 // A change that named such a server could wait for ever on a vote that never comes.
-fn outsider(scene: World, via: Name, voters: [Name]) -> Name? {
-  cluster = scene.server(via).cluster
+fn outsider(scene: World, leader: Name, voters: [Name]) -> Name? {
+  cluster = scene.server(leader).cluster
   voters.first_where(name => scene.coordinator.roster.get(name) is some(home) and home != cluster)
 }
 

@@ -161,7 +161,7 @@ pub fn World.server(self, name: Name) -> read Server {
 }
 
 // The leader that a clerk who stands beside this server is sent to, and can reach.
-fn World.leader_via(self, name: Name) -> Name {
+pub fn World.leader_via(self, name: Name) -> Name {
   if @down.has(name) { fail Obstacle.down(name) }
   leader = @server(name).replica.leader() else fail Obstacle.no_leader(name)
   is_still_its_leader =
