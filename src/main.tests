@@ -209,6 +209,15 @@ test "each recovery has a report of its own" with scenarios {
   ])
 }
 
+test "cargo that one recovery kept and the next one drops is listed, before approval and after"
+    with scenarios {
+  lost = "entry 3  term 1  tea                  was committed"
+  expect_story(
+    "{recovered}; at a voters a b f; crash a b; plan; approve 2; restart c d e; wait; report",
+    ["whose voters are f.", lost, "> approve 2", "c hands in its log", "replaced cluster 1.", lost],
+  )
+}
+
 test "old members get no plan, even if the whole new cluster is lost" with scenarios {
   expect_story("{recovered}; crash a b; restart c d e; plan", [
     "c is shut out",
