@@ -20,15 +20,22 @@ pub fn assess(recovery: Plan, coordinator: Coordinator) -> Losses {
   // Every entry of a survivor, or of an old member that came back, is either kept or listed,
   // and every other old member is named.
   claim every survivor in recovery.survivors {
-    accounts_for(survivor, recovery.history, result.stranded)
+    accounts_for(survivor.disk.log.entries, recovery.history, result.stranded)
   }
 
   claim every name, cluster in coordinator.roster {
     if cluster == recovery.replaces() and not recovery.voters().has(name) {
       match coordinator.returned.get(name) {
-        some(report) => accounts_for(report.value, recovery.history, result.stranded)
+        some(report) => accounts_for(report.disk.log.entries, recovery.history, result.stranded)
         none => result.unheard.has(name)
       }
+    }
+  }
+
+  // Every entry that the recovery before this one kept is kept again or listed, whoever is left.
+  claim every earlier in coordinator.applied {
+    if earlier.id == recovery.replaces() {
+      accounts_for(earlier.history, recovery.history, result.stranded)
     }
   }
 
@@ -153,8 +160,8 @@ fn call_witnesses(recovery: Plan, coordinator: Coordinator) -> (List<Report>, Li
   (witnesses, unheard)
 }
 
-pub spec fn accounts_for(witness: Report, history: [Entry], stranded: [Finding]) -> Bool {
-  every at, entry in witness.disk.log.entries {
+pub spec fn accounts_for(entries: [Entry], history: [Entry], stranded: [Finding]) -> Bool {
+  every at, entry in entries {
     history.get(at) == entry
       or any found in stranded { found.number == at + 1 and found.entry == entry }
   }

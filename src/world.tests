@@ -172,6 +172,13 @@ fn Audit.approve(edit self) {
   @approved.add(proposed.id)
 }
 
+fn Audit.recover_without(edit self, lost: [Name]) {
+  for name in lost { @world.crash(name) }
+  @survey()
+  @approve()
+  @wait(150)
+}
+
 // Loses some servers, and tries a recovery that anything may interrupt.
 fn Audit.flood(edit self, edit rng: random.Rng) {
   for _ in 0..rng.below(30) { @stir(edit rng, []) }
@@ -200,9 +207,7 @@ fn Audit.expect_progress(edit self) {
     @wait(100)
     ledger = @books.values().last()?.ledger else []
     if ledger.any(entry => entry.record is :cargo(text) and taken.has(text)) { return }
-    @survey()
-    @approve()
-    @wait(150)
+    @recover_without([])
   }
 
   panic("the cluster commits nothing")
@@ -239,6 +244,23 @@ fn Audit.expect_honest_reports(edit self) {
 
     @stranded_fates.extend(losses.stranded.map(found => found.fate))
     @expect_true_verdicts(applied)
+  }
+
+  @expect_no_silent_loss()
+}
+
+// Expects that all that was ever reported is still kept, or else is listed in some loss report.
+fn Audit.expect_no_silent_loss(self) {
+  office = @world.coordinator
+  latest = office.applied.last() else return
+  listed = office.applied.flat_map(past => loss.assess(past, office).stranded)
+  reports =
+    office.applied.flat_map(past => past.survivors) + office.returned.map((_, told) => told.value)
+  for report in reports {
+    for at, entry in report.disk.log.entries {
+      expect latest.history.get(at) == entry
+        or listed.any(found => (found.number, found.entry) == (at + 1, entry))
+    }
   }
 }
 
@@ -340,6 +362,21 @@ test "whichever members are left for good, they get going again" (
 }
 
 test "a plan may be applied just as all of its founders are lost" { lose_some_for_good(5, 0, 21) }
+
+test "a second recovery hides no loss, however little its one survivor had copied" {
+  var audit = Audit(3, 1, 0)
+  audit.wait(40)
+  for _ in 0..6 { _ = audit.write("a") }
+  audit.wait(60)
+  audit.recover_without(["b", "c"])
+  audit.change_voters("a", ["a", "f"])
+  audit.wait(each(0..50))
+  audit.recover_without(["a"])
+  audit.expect_honest_reports()
+  audit.expect_settled()
+  audit.expect_honest_reports()
+  expect audit.home_of("f") == 2
+}
 
 // A recovery takes a few ticks once it's approved, so this covers every moment of one.
 test "a crash of any node, at any moment of a recovery, only delays it" {

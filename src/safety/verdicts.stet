@@ -50,7 +50,11 @@ pub proof fn nothing_is_lost_silently(state: Fleet, recovery: Frozen<Plan>, name
   require state.servers.get(name)?.cluster == recovery.replaces()
   claim if loss.assess(recovery, state.coordinator) returns losses {
     losses.unheard.has(name)
-      or loss.accounts_for(state.servers[name].report(), recovery.history, losses.stranded)
+      or loss.accounts_for(
+        state.servers[name].replica.disk.log.entries,
+        recovery.history,
+        losses.stranded,
+      )
   }
 
   old_server_is_known(state, recovery, name)
