@@ -1,9 +1,10 @@
 // Works out what a recovery costs, from the logs of the survivors and of any servers that came
-// back.
+// back, and from what the recovery before it kept.
 import ./coordinator { Coordinator }
-import ./log { Entry, Name }
+import ./log { Entry, Log, Name }
 import ./plan { Plan, Report }
 import ./raft { Disk }
+import ./wire { coordinator_name }
 
 // What the old cluster made of an entry, as far as its logs show.
 pub type Fate = committed | never_committed | unknown
@@ -91,9 +92,23 @@ pub spec fn is_left_behind(name: Name, recovery: Plan, coordinator: Coordinator)
   coordinator.roster.get(name) == recovery.replaces() and not recovery.voters().has(name)
 }
 
-// The survivors' reports, and the logs that were handed in by those left behind.
+// The coordinator's own copy of the history that this plan's cluster started with, all committed.
+// A server that was added later may have copied only part of it.
+pub fn inheritance(earlier: Plan) -> Report {
+  claim result.name == coordinator_name and result.cluster == earlier.id
+  claim result.disk.log.entries == earlier.history and result.disk.committed == earlier.history.size
+
+  disk = Disk { log: Log.of(earlier.history), committed: earlier.history.size }
+  Report { name: coordinator_name, cluster: earlier.id, disk }
+}
+
+// The survivors' reports, the history that their cluster started with if a plan founded it, and the
+// logs that were handed in by those left behind.
 pub spec fn witnesses_of(recovery: Plan, coordinator: Coordinator) -> [Report] {
   recovery.survivors
+    + coordinator.applied
+      .filter(earlier => earlier.id == recovery.replaces())
+      .map(earlier => inheritance(earlier))
     + coordinator.roster.keys()
       .filter(name => is_left_behind(name, recovery, coordinator))
       .filter_map(name => coordinator.returned.get(name)?.value)
@@ -130,7 +145,7 @@ pub spec fn rules_out(disk: Disk, at: Int, entry: Entry) -> Bool {
   }
 }
 
-// Returns the reports of the old cluster's servers, and the names of those that have made none.
+// Returns the old cluster's logs, and the names of its servers that haven't reported theirs.
 fn call_witnesses(recovery: Plan, coordinator: Coordinator) -> (List<Report>, List<Name>) {
   claim result.0 == witnesses_of(recovery, coordinator)
   claim every name in result.1 {
@@ -138,6 +153,10 @@ fn call_witnesses(recovery: Plan, coordinator: Coordinator) -> (List<Report>, Li
   }
 
   claim every survivor in recovery.survivors { result.0.has(survivor) }
+  claim every earlier in coordinator.applied {
+    if earlier.id == recovery.replaces() { result.0.has(inheritance(earlier)) }
+  }
+
   claim every name, cluster in coordinator.roster {
     if cluster == recovery.replaces() and not recovery.voters().has(name) {
       match coordinator.returned.get(name) {
@@ -148,6 +167,10 @@ fn call_witnesses(recovery: Plan, coordinator: Coordinator) -> (List<Report>, Li
   }
 
   var witnesses = copy recovery.survivors, unheard = List<Name>()
+  for earlier in coordinator.applied {
+    if earlier.id == recovery.replaces() { witnesses.push(inheritance(earlier)) }
+  }
+
   voters = recovery.voters()
   for name, cluster in coordinator.roster {
     if cluster != recovery.replaces() or voters.has(name) { continue }

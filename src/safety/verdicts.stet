@@ -1,16 +1,22 @@
 // The loss report is true of the servers themselves, including those that it hasn't heard from.
 import ../log { Entry, Name }
-import ../loss { Finding, is_founded, is_left_behind, rules_out, witnesses_of }
+import ../loss { Finding, inheritance, is_founded, is_left_behind, rules_out, witnesses_of }
 import ../plan { Plan, Report }
 import ./cluster { log_fits }
 import ./fleet { Fleet }
+import ./history { terms_never_fall }
+import ./rules { agree }
 import ./steps { nodes_agree }
 import ./theorems { is_tracked }
 
 // A server of the old cluster has committed the entry: either one that's still in it, or a survivor
-// before it left. No server forgets a commit, so this covers all of the past.
+// before it left, or each founder as it joined. No server forgets a commit, so this covers all of
+// the past.
 pub spec fn was_committed(state: Fleet, recovery: Plan, at: Int, entry: Entry) -> Bool {
   (any survivor in recovery.survivors { survivor.disk.has_committed(at, entry) })
+    or (any earlier in state.coordinator.applied {
+      earlier.id == recovery.replaces() and earlier.history.get(at) == entry
+    })
     or any _, server in state.servers {
       server.cluster == recovery.replaces() and server.replica.disk.has_committed(at, entry)
     }
@@ -80,19 +86,52 @@ proof fn old_server_is_known(state: Fleet, recovery: Frozen<Plan>, name: Name) {
   }
 }
 
-// A witness is a survivor, or else a server that's still just as it reported.
+spec fn is_inherited(state: Fleet, report: Report) -> Bool {
+  any earlier in state.coordinator.applied { report == inheritance(earlier) }
+}
+
+spec fn is_real(state: Fleet, report: Report) -> Bool {
+  state.clusters.confirms(report) or is_inherited(state, report)
+}
+
+// A witness is a survivor, the history that the cluster started with, or else a server that's still
+// just as it reported.
 proof fn witness_is_real(state: Fleet, recovery: Frozen<Plan>, witness: Report) {
   require state.coordinator.applied.has(recovery),
     witnesses_of(recovery, state.coordinator).has(witness)
-  claim witness.cluster == recovery.replaces() and state.clusters.confirms(witness)
+  claim witness.cluster == recovery.replaces() and is_real(state, witness)
   claim recovery.survivors.has(witness)
+    or is_inherited(state, witness)
     or (state.servers.get(witness.name) is some(server) and server.is_described_by(witness))
 
-  prove recovery.survivors.has(witness) or any name, report in state.coordinator.returned {
-    is_left_behind(name, recovery, state.coordinator) and report.value == witness
+  if not is_inherited(state, witness) {
+    prove recovery.survivors.has(witness) or any name, report in state.coordinator.returned {
+      is_left_behind(name, recovery, state.coordinator) and report.value == witness
+    }
+
+    is_tracked(state, witness.name)
+  }
+}
+
+// As far as it goes, every log of a cluster is the history that the cluster started with.
+proof fn inheritance_lasts(state: Fleet, inherited: Report, report: Report) {
+  require is_inherited(state, inherited), state.clusters.confirms(report)
+  require report.cluster == inherited.cluster
+
+  spec history = inherited.disk.log.entries
+  spec log = report.disk.log.entries
+  claim agree(history, log, min(history.size, log.size))
+  claim terms_never_fall(history) and terms_never_fall(log)
+
+  prove state.clusters.tracks_plans(state.coordinator.applied)
+      and state.clusters.tracks_servers(state.servers) by {
+    unfold state.clusters.tracks(fleet.scene_of(state.servers, state.sent, state.coordinator))
   }
 
-  is_tracked(state, witness.name)
+  home = state.clusters.by_id[report.cluster]
+  prove home.is_sound()
+  prove terms_never_fall(home.history.base) and log_fits(home.history, home.nodes[report.name])
+  prove history.is_prefix_of(home.history.base)
 }
 
 // A cluster's logs agree on what's committed, and their terms never fall.
@@ -103,15 +142,21 @@ proof fn ruled_out_is_uncommitted(
   at: Int,
   entry: Entry,
 ) {
-  require state.clusters.confirms(witness),
-    state.clusters.confirms(other),
-    other.cluster == witness.cluster
+  require is_real(state, witness), is_real(state, other), other.cluster == witness.cluster
   require rules_out(witness.disk, at, entry)
   claim not other.disk.has_committed(at, entry)
 
-  home = state.clusters.by_id[witness.cluster]
-  prove log_fits(home.history, home.nodes[other.name])
-  nodes_agree(home, home.nodes[witness.name], home.nodes[other.name])
+  if is_inherited(state, witness) and is_inherited(state, other) {
+    prove witness.disk.log.entries == other.disk.log.entries
+  } else if is_inherited(state, witness) {
+    inheritance_lasts(state, witness, other)
+  } else if is_inherited(state, other) {
+    inheritance_lasts(state, other, witness)
+  } else {
+    home = state.clusters.by_id[witness.cluster]
+    prove log_fits(home.history, home.nodes[other.name])
+    nodes_agree(home, home.nodes[witness.name], home.nodes[other.name])
+  }
 }
 
 proof fn founded_is_true(state: Fleet, recovery: Frozen<Plan>, found: Finding, is_everyone: Bool) {
@@ -135,6 +180,12 @@ proof fn founded_is_true(state: Fleet, recovery: Frozen<Plan>, found: Finding, i
     prove every survivor in recovery.survivors { not survivor.disk.has_committed(at, entry) } by {
       witness_is_real(state, recovery, survivor)
       ruled_out_is_uncommitted(state, witness, survivor, at, entry)
+    }
+
+    prove every earlier in state.coordinator.applied {
+      if earlier.id == recovery.replaces() { earlier.history.get(at) != entry }
+    } by {
+      ruled_out_is_uncommitted(state, witness, inheritance(earlier), at, entry)
     }
 
     prove every name, server in state.servers {
