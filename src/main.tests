@@ -16,9 +16,9 @@ fn expect_ending(commands: Str, ending: Str) {
 }
 
 // Expects that the script runs to its end, and prints these pieces in this order.
-fn expect_story(commands: Str, pieces: [Str], seed: Int = 1) {
+fn expect_story(commands: Str, pieces: [Str], options: Str = "") {
   with_tool(() => {
-    ran = run_command("--seed {seed}", input: commands.replace("; ", "\n"))
+    ran = run_command(options, input: commands.replace("; ", "\n"))
     expect (ran.exit_code, ran.stderr) == (0, "")
     var rest = ran.stdout[..]
     for piece in pieces {
@@ -169,7 +169,7 @@ test "an old member's request doesn't follow its leader into the new cluster" wi
   expect_story(
     "{applied}; crash coordinator; wait 2; isolate c; wait 23; heal; at c {request}",
     ["[234] a leads cluster 1", "Refused: c can't reach a leader."],
-    seed: 1587,
+    options: "--seed 1587",
   )
 }
 
@@ -197,6 +197,17 @@ test "an uncertain entry is settled when the servers that knew come back" with s
     "entry 4  term 1  rum  was never committed  on a b",
     "Every old server has reported",
   ])
+}
+
+// With this seed, only b's and c's early answers arrive, so a working cluster looks broken.
+test "a plan drawn from stale answers doesn't write off an entry that's still being committed"
+    with scenarios {
+  handover = "servers a; wait; at a voters b c; {"at a write x; ".repeat(508)}wait 132"
+  expect_story(
+    "{handover}; at a write tea; plan; approve 1; wait 4000; log b",
+    ["tea  may have been committed", "plan 1 is refused", "tea                 committed"],
+    options: "--seed 627 --loss 70",
+  )
 }
 
 test "each recovery has a report of its own" with scenarios {
