@@ -60,8 +60,10 @@ pub fn assess(recovery: Plan, coordinator: Coordinator) -> Losses {
     any witness in heard { holds(witness, found) }
   }
 
-  claim every found in result.uncertain { is_founded(found, heard, result.unheard.is_empty()) }
-  claim every found in result.stranded { is_founded(found, heard, result.unheard.is_empty()) }
+  // That nobody knows of a commit shows nothing while a server can still move on from its report.
+  spec is_final = result.unheard.is_empty() and coordinator.has_applied(recovery.id)
+  claim every found in result.uncertain { is_founded(found, heard, is_final) }
+  claim every found in result.stranded { is_founded(found, heard, is_final) }
 
   (witnesses, unheard) = call_witnesses(recovery, coordinator)
   surest = witnesses.max_by(witness => witness.disk.committed) else panic("a plan has a survivor")
@@ -119,7 +121,7 @@ spec fn holds(witness: Report, found: Finding) -> Bool {
 }
 
 // What a finding's verdict and its list of holders rest on.
-pub spec fn is_founded(found: Finding, witnesses: [Report], is_everyone: Bool) -> Bool {
+pub spec fn is_founded(found: Finding, witnesses: [Report], is_final: Bool) -> Bool {
   at = found.number - 1
   is_vouched_for = any witness in witnesses { witness.disk.has_committed(at, found.entry) }
   is_refuted = any witness in witnesses { rules_out(witness.disk, at, found.entry) }
@@ -131,8 +133,8 @@ pub spec fn is_founded(found: Finding, witnesses: [Report], is_everyone: Bool) -
     })
     and match found.fate {
       :committed => is_vouched_for
-      :never_committed => is_refuted or (is_everyone and not is_vouched_for)
-      :unknown => not is_vouched_for and not is_everyone
+      :never_committed => is_refuted or (is_final and not is_vouched_for)
+      :unknown => not is_vouched_for and not is_final
     }
 }
 

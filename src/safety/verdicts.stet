@@ -37,14 +37,14 @@ pub proof fn verdicts_are_true(state: Fleet, recovery: Frozen<Plan>) {
 
   if loss.assess(recovery, state.coordinator) returns losses {
     // `assess` claims that each verdict is founded on the witnesses, so both lists go the same way.
-    is_everyone = losses.unheard.is_empty()
+    is_final = losses.unheard.is_empty()
     prove every found in losses.uncertain { is_true(found, state, recovery) } by {
-      founded_is_true(state, recovery, found, is_everyone)
+      founded_is_true(state, recovery, found, is_final)
     }
 
     // The same again.
     prove every found in losses.stranded { is_true(found, state, recovery) } by {
-      founded_is_true(state, recovery, found, is_everyone)
+      founded_is_true(state, recovery, found, is_final)
     }
   }
 }
@@ -159,10 +159,10 @@ proof fn ruled_out_is_uncommitted(
   }
 }
 
-proof fn founded_is_true(state: Fleet, recovery: Frozen<Plan>, found: Finding, is_everyone: Bool) {
+proof fn founded_is_true(state: Fleet, recovery: Frozen<Plan>, found: Finding, is_final: Bool) {
   require state.coordinator.applied.has(recovery),
-    if is_everyone { has_heard_everyone(state, recovery) }
-  require is_founded(found, witnesses_of(recovery, state.coordinator), is_everyone)
+    if is_final { has_heard_everyone(state, recovery) }
+  require is_founded(found, witnesses_of(recovery, state.coordinator), is_final)
   claim is_true(found, state, recovery)
 
   (at, entry) = (found.number - 1, found.entry)
@@ -197,7 +197,7 @@ proof fn founded_is_true(state: Fleet, recovery: Frozen<Plan>, found: Finding, i
   }
 
   prove every name, server in state.servers {
-    if is_everyone and server.cluster == recovery.replaces() { heard.has(server.report()) }
+    if is_final and server.cluster == recovery.replaces() { heard.has(server.report()) }
   } by {
     old_server_is_known(state, recovery, name)
   }
