@@ -68,7 +68,8 @@ pub fn assess(recovery: Plan, coordinator: Coordinator) -> Losses {
   (witnesses, unheard) = call_witnesses(recovery, coordinator)
   surest = witnesses.max_by(witness => witness.disk.committed) else panic("a plan has a survivor")
   known = copy surest.disk.committed_entries()
-  evidence = Evidence { witnesses, known, is_complete: unheard.is_empty() }
+  is_applied = coordinator.applied.any(past => past.id == recovery.id)
+  evidence = Evidence { witnesses, known, is_complete: is_applied and unheard.is_empty() }
 
   var uncertain = List<Finding>()
   for at in recovery.known_committed..recovery.history.size {
@@ -239,7 +240,7 @@ fn add_stranded(history: [Entry], entries: [Entry], edit found: Set<(Size, Entry
 data Evidence {
   witnesses: List<Report>,
   known: List<Entry>,  // the most that any witness knows to be committed
-  is_complete: Bool,   // whether every server of the old cluster is a witness
+  is_complete: Bool,   // whether every server of the old cluster is a witness, and has stopped
 }
 
 fn Evidence.examine(self, at: Size, entry: Entry) -> Finding {

@@ -268,11 +268,10 @@ fn Audit.expect_true_verdicts(self, recovery: Plan) {
   losses = loss.assess(recovery, @world.coordinator)
   ledger = @books.get(recovery.replaces())?.ledger else panic("every cluster has books")
   expect recovery.history[..recovery.known_committed] == ledger[..recovery.known_committed]
+  is_final = losses.unheard.is_empty() and @books.has(recovery.id)
   for found in losses.uncertain + losses.stranded {
     was_committed = ledger.get(found.number - 1) == found.entry
-    if found.fate is not :unknown or losses.unheard.is_empty() {
-      expect was_committed == (found.fate is :committed)
-    }
+    if found.fate is not :unknown or is_final { expect was_committed == (found.fate is :committed) }
   }
 }
 
