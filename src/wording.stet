@@ -8,11 +8,33 @@ import ./server { Server }
 import ./wire { coordinator_name }
 import ./world { Event, Obstacle, World }
 
+const max_column_chars = 100
+
 pub fn names(list: [Name]) -> Text { list.join(" ") }
 
 pub fn indented(text: Str) -> Text { text.lines().map(line => "  {line}\n").join("") }
 
-pub fn columns(rows: [List<Text>]) -> Text { indented(unicode.format_table(rows, [])) }
+// A row with a very long cell is printed whole but out of line, so that it pads no other.
+pub fn columns(rows: [List<Text>]) -> Text {
+  lined_up = unicode.format_table(rows.filter(fits_columns), [])
+  lines = lined_up.lines()
+  var text = "", next = 0
+  for row in rows {
+    if fits_columns(row) {
+      text.add(indented(lines[next]))
+      next += 1
+    } else {
+      text.add(indented(unicode.format_table([row], [])))
+    }
+  }
+
+  text
+}
+
+// The last cell may be any length, since that column isn't padded.
+fn fits_columns(row: List<Text>) -> Bool {
+  row[..row.size - 1].all(cell => cell.char_count() <= max_column_chars)
+}
 
 pub fn entry_range(first: Int, last: Int) -> Text {
   if first == last { "entry {first}" } else { "entries {first} to {last}" }
