@@ -99,6 +99,8 @@ pub fn Coordinator.enroll(edit self, name: Name, cluster: ClusterId) { @roster[n
 
 // Forgets a survey, and who has answered. An approval stands.
 pub fn Coordinator.restart(edit self) {
+  claim if old @stage is :approved(open, _) { @is_applying(open.id) }
+
   match @stage {
     :surveying(_, _) => @stage = :idle
     :approved(approved, _) => @stage = :approved(approved, Set())
@@ -132,6 +134,12 @@ pub fn Coordinator.approve(edit self, id: ClusterId) {
 
 // Returns none if no plan is open. Held survivors are released when they next ask.
 pub fn Coordinator.cancel(edit self) -> Notice? {
+  claim if old @stage is :proposed(open) | :approved(open, _) {
+    @stage is :idle and result == :canceled(open.id)
+  } else {
+    result is none
+  }
+
   (:proposed(open) | :approved(open, _)) = @stage else return none
   notice = Notice.canceled(open.id)
   @stage = :idle
@@ -308,6 +316,20 @@ pub fn Coordinator.receive(edit self, from: Name, answer: Answer, edit outbox: O
 
   // One survivor that has changed ends it.
   claim if old @stage is :approved(open, _) and answer == :changed(open.id) { @stage is :idle }
+
+  // No other answer ends a plan, and none that says a server is holding is forgotten.
+  claim if old @stage is :proposed(_) { identical(@stage, old @stage) }
+  claim if old @stage is :approved(open, holding)
+      and answer != :changed(open.id)
+      and @applied == old @applied {
+    @is_applying(open.id)
+      and (every name in holding { counts_as_holding(@stage, name) })
+      and if answer == :holding(open.id) { counts_as_holding(@stage, from) }
+  }
+
+  // The operator is told that a plan is applied, or is refused, only if that's what became of it.
+  claim if result is some(:applied(id)) { @has_applied(id) }
+  claim if result is some(:refused(id, _)) { not @has_applied(id) and not @is_applying(id) }
 
   match answer {
     :report(survey, report) => {

@@ -23,7 +23,11 @@ pub fn Disk.first(voters: [Name]) -> Disk {
   Disk { log: Log.of([founding]), committed: 1 }
 }
 
-pub fn Disk.committed_entries(self) -> [Entry] { @log.entries[..@committed] }
+pub fn Disk.committed_entries(self) -> [Entry] {
+  claim result.size == @committed and result.is_prefix_of(@log.entries)
+
+  @log.entries[..@committed]
+}
 
 // The disk has this entry at this position, and knows it to be committed.
 pub spec fn Disk.has_committed(self, at: Int, entry: Entry) -> Bool {

@@ -144,6 +144,11 @@ pub fn Server.receive(edit self, body: Body, edit outbox: Outbox) {
     body == :order(:shut_out(by)) and by > @cluster
   }
 
+  // On word of a later cluster, any server that isn't held is shut out, and hands in its log.
+  claim if body is :order(:shut_out(by)) and by > old @cluster and old @standing is not :held(_) {
+    @standing == :shut_out(by) and outbox.last()?.body is some(:answer(:last_report(_)))
+  }
+
   // A held server stays held until it's told what became of that very plan, and then acts on it.
   claim if old @standing is :held(held) {
     if body == :order(:install(held.id)) {
