@@ -87,6 +87,11 @@ pub fn assess(recovery: Plan, coordinator: Coordinator) -> Losses {
     stranded.push(evidence.examine(at, entry))
   }
 
+  // This covers the survivors, the inherited history and the old members alike.
+  prove every witness in evidence.witnesses {
+    accounts_for(witness.disk.log.entries, recovery.history, stranded)
+  }
+
   Losses { uncertain, stranded, unheard }
 }
 

@@ -277,6 +277,7 @@ fn Replica.follow(edit self, after: Tip, entries: [Entry], committed: Size) -> M
   }
 
   for offset, entry in entries {
+    // The log is as it was up to `after`, and then has the leader's entries so far.
     invariant rules.agree(@disk.log.entries, old @disk.log.entries, after.size)
     invariant has_slice(@disk.log.entries, after.size, entries[..offset])
     invariant if has_slice(old @disk.log.entries, after.size, entries[..offset]) {

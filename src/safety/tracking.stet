@@ -223,9 +223,6 @@ pub proof fn confirmed_is_orderly(clusters: Clusters, scene: Scene, report: Repo
   require clusters.tracks(scene), clusters.confirms(report)
   claim terms_never_fall(report.disk.log.entries)
   claim term_at(report.disk.log.entries, report.disk.log.entries.size) <= report.disk.term
-
-  state = clusters.by_id[report.cluster]
-  prove state.is_sound()
 }
 
 // The first survivor to join a plan's cluster starts its history.

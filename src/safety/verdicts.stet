@@ -124,14 +124,11 @@ proof fn inheritance_lasts(state: Fleet, inherited: Report, report: Report) {
   claim terms_never_fall(history) and terms_never_fall(log)
 
   prove state.clusters.tracks_plans(state.coordinator.applied)
-      and state.clusters.tracks_servers(state.servers) by {
-    unfold state.clusters.tracks(fleet.scene_of(state.servers, state.sent, state.coordinator))
-  }
+    and state.clusters.tracks_servers(state.servers)
 
   home = state.clusters.by_id[report.cluster]
   prove home.is_sound()
   prove terms_never_fall(home.history.base) and log_fits(home.history, home.nodes[report.name])
-  prove history.is_prefix_of(home.history.base)
 }
 
 // A cluster's logs agree on what's committed, and their terms never fall.
@@ -147,6 +144,7 @@ proof fn ruled_out_is_uncommitted(
   claim not other.disk.has_committed(at, entry)
 
   if is_inherited(state, witness) and is_inherited(state, other) {
+    // Only one plan founded this cluster.
     prove witness.disk.log.entries == other.disk.log.entries
   } else if is_inherited(state, witness) {
     inheritance_lasts(state, witness, other)
