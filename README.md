@@ -45,26 +45,30 @@ With no file it reads standard input a line at a time, so you can read a plan be
 3. When all are holding, it saves its decision and tells them to join. A held server keeps asking for the outcome, so a crash only delays it (src/coordinator.stet).
 4. Raft's messages carry their cluster's number. A server of an older cluster is told that it's shut out, and hands in its log for the report (src/loss.stet).
 
+Each recovery has a loss report of its own. If a later one drops entries that an earlier one kept, because no survivor had copied them yet, it lists them as stranded `on coordinator`.
+
 ## What's proved, and what's tested
 These are proved of the servers and the coordinator together, for any number of servers, any crashes and membership changes, and a network that loses, repeats and reorders whatever it likes. They're numbered as in NOTES.md.
 
 1. A server answers a survey with just what's on its disk, and every server whose answer arrives in time is in the plan. The plan keeps every entry that a survivor reported as committed, in its place, and calls no other entry known. Its history is the most up-to-date survivor's log that does so, and a survivor that joins has all of it committed from then on.
 2. A plan is approved only by an `approve` command that names it. No server is asked to hold for any other plan. A server joins only when it's told to, and is told to only once the plan is applied.
-3. A plan is applied only if each survivor's disk is, at that moment, exactly as the plan describes it. It's applied as soon as all have said that they're holding, since the coordinator last started, and one refusal before then ends it.
+3. A plan is applied only if each survivor's disk is, at that moment, exactly as the plan describes it. It's applied as soon as all have said that they're holding, since the coordinator last started, and one refusal or a `cancel` before then ends it.
 4. A server that's left behind never gets into a later cluster, and none of its Raft messages, votes included, ever counts there. Only a server whose cluster has been replaced is shut out, and it stays out.
 5. A held server changes nothing on its disk until it's told what became of that very plan. Nobody is released from a plan that was applied, so each of its survivors has either joined or is still held for it. A plan only ever replaces the current cluster, so none is replaced twice.
-6. Every entry of a survivor, or of any server that's still in the old cluster, is either kept or found to be stranded, unless that server is named as not heard from. Nothing that's kept is called stranded.
+6. Every entry of a survivor, or of any server that's still in the old cluster, is either kept or found to be stranded, unless that server is named as not heard from. Every entry that one recovery kept is kept or found to be stranded by the next. Nothing that's kept is called stranded.
 7. Two servers of one cluster never disagree about a committed entry, and never lead in the same term. No server forgets or changes an entry that it knows to be committed. A follower would panic first, and it's proved that no leader asks it to.
 
-The uncertain entries are proved to be exactly the kept ones past those known to be committed. Each verdict is proved to rest on the logs of the survivors and of the old servers that came back:
+The uncertain entries are proved to be exactly the kept ones past those known to be committed. Each verdict is proved to rest on the logs of the survivors and of the old servers that came back, and on the history that their cluster started with:
 
 | Verdict | What it rests on |
 |-|-|
-| was committed | One of those servers has committed it. |
-| was never committed | One of them has committed another entry in its place, or a later term's entry before it. Or every old server has reported, and none has committed it. |
-| may have been committed | None of them has committed it, and some old server hasn't reported. |
+| was committed | One of those logs has it committed. |
+| was never committed | One of them has committed another entry in its place, or a later term's entry before it. Or the plan is applied, every old server has reported, and none has committed it. |
+| may have been committed | None of them has committed it, and either some old server hasn't reported or the plan isn't applied yet. |
 
 Once a plan is applied, the first two verdicts are also proved to be true of the whole old cluster, including the servers that haven't been heard from.
+
+Of the simulator, it's proved that a write or a change of voters that's made at one server changes no server of another cluster.
 
 **Where the proofs stop.**
 - They're about the real servers and coordinator, as driven by src/safety/fleet.stet. That the command's simulator (src/world.stet) drives them in no other way is only tested.
@@ -76,6 +80,7 @@ Once a plan is applied, the first two verdicts are also proved to be true of the
 - That things get done: a leader is elected, survivors get a plan, an interrupted recovery ends, and old members are shut out and hand in their logs.
 - Judging whether the survivors can still elect a leader.
 - That the verdicts shown with a plan, before it's applied, are true of the old cluster.
+- That the events which it prints really happened, and that it refuses just the outsiders as voters.
 - Reading the script, and the printed text.
 
 ### Finding your way in the proofs
