@@ -19,12 +19,12 @@ pub fn columns(rows: [List<Text>]) -> Text {
   lined_up = unicode.format_table(rows.filter(fits_columns), [])
   lines = lined_up.lines()
   var text = "", next = 0
-  for row in rows {
+  for at, row in rows {
     if fits_columns(row) {
       text.add(indented(lines[next]))
       next += 1
     } else {
-      text.add(indented(unicode.format_table([row], [])))
+      text.add(indented(unicode.format_table(rows[at..at + 1], [])))
     }
   }
 
