@@ -229,6 +229,19 @@ test "cargo that one recovery kept and the next one drops is listed, before appr
   )
 }
 
+test "the cargo of a survivor that's lost between two plans is listed, before approval and after"
+    with scenarios {
+  planned = "servers a b c d e; wait; isolate e; at a write tea; wait; crash a b c; heal; plan"
+  lost = "Stranded, and not kept:\n    entry 3  term 1  tea  was committed  on d (as of plan 1)\n"
+  expect_story("{planned}; crash d; approve 1; wait until decided; plan; approve 2; wait; report", [
+    "whose voters are e.",
+    lost,
+    "Loss report: cluster 2",
+    lost,
+    "Not heard from: a b c d.",
+  ])
+}
+
 test "old members get no plan, even if the whole new cluster is lost" with scenarios {
   expect_story("{recovered}; crash a b; restart c d e; plan", [
     "c is shut out",
