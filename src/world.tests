@@ -13,6 +13,7 @@ data Books {
   members: Set<Name>,        // its founders, and the blank servers that were started for it
   ledger: List<Entry> = [],  // all that any of them has known to be committed
   leaders: Map<Term, Name> = Map(),
+  plans: List<Frozen<Plan>> = [],  // all that were drawn up to replace it, oldest first
 }
 
 type Audit {
@@ -92,7 +93,12 @@ fn Audit.check_notice(edit self, told: Notice) {
   @notices.push(told)
   if told is :drawn(id) and @world.coordinator.stage is :proposed(proposed) {
     @drawn[id] = proposed.voters().map(name => @world.server(name).report())
-    @expect_true_verdicts(proposed)  // The operator reads these before approving.
+    edit broken = @books.get(proposed.replaces()) else panic("every cluster has books")
+    broken.plans.push(proposed)
+
+    // The operator reads these before approving.
+    @expect_true_verdicts(proposed)
+    @expect_every_log_counts(proposed)
   }
 
   :applied(id) = told else return
@@ -244,6 +250,7 @@ fn Audit.expect_honest_reports(edit self) {
 
     @stranded_fates.extend(losses.stranded.map(found => found.fate))
     @expect_true_verdicts(applied)
+    @expect_every_log_counts(applied)
   }
 
   @expect_no_silent_loss()
@@ -272,6 +279,35 @@ fn Audit.expect_true_verdicts(self, recovery: Plan) {
   for found in losses.uncertain + losses.stranded {
     was_committed = ledger.get(found.number - 1) == found.entry
     if found.fate is not :unknown or is_final { expect was_committed == (found.fate is :committed) }
+  }
+}
+
+// Expects that the losses take in the last log that each server of the old cluster has given,
+// whether it was handed in or was for a plan, and whatever became of that plan.
+fn Audit.expect_every_log_counts(self, recovery: Plan) {
+  losses = loss.assess(recovery, @world.coordinator)
+  books = @books.get(recovery.replaces()) else panic("every cluster has books")
+  handed_in = @world.coordinator.returned.map((_, told) => told.value)
+  given = books.plans.flat_map(past => past.survivors)
+    + handed_in.filter(told => told.cluster == recovery.replaces())
+
+  for name in books.members {
+    disk = given.last_where(told => told.name == name)?.disk else Disk {}
+    for at, entry in disk.log.entries {
+      expect recovery.history.get(at) == entry
+        or losses.stranded.any(found => (found.number, found.entry) == (at + 1, entry))
+    }
+
+    for found in losses.uncertain + losses.stranded {
+      is_holder = disk.log.entries.get(found.number - 1) == found.entry
+      expect found.holders.count(holder => holder == name) == if is_holder { 1 } else { 0 }
+      if found.number <= disk.committed {
+        expect found.fate == if is_holder { :committed } else { :never_committed }
+      }
+    }
+
+    is_heard = recovery.voters().has(name) or handed_in.any(told => told.name == name)
+    expect losses.unheard.has(name) != is_heard
   }
 }
 
@@ -361,6 +397,36 @@ test "whichever members are left for good, they get going again" (
 }
 
 test "a plan may be applied just as all of its founders are lost" { lose_some_for_good(5, 0, 21) }
+
+// Loses a server after each plan, and now and then gets one back.
+fn lose_survivors_between_plans(size: ClusterSize, seed: Int, drops: Percent) -> Audit {
+  var audit = Audit(size, seed, drops), rng = random.new(seed)
+  for _ in 0..rng.below(40) { audit.stir(edit rng, []) }
+  var lost = rng.sample(audit.world.servers.keys(), size / 2)
+  for _ in 0..5 {
+    audit.mend()
+    for name in lost { audit.world.crash(name) }
+    audit.survey()
+    lost = lost.filter(_ => rng.chance(0.9)) + rng.sample(audit.world.servers.keys(), 1)
+    for name in lost { audit.world.crash(name) }
+    for _ in 0..rng.below(6) { audit.stir(edit rng, lost) }
+    if rng.chance(0.6) { audit.approve() }
+    for _ in 0..rng.below(12) { audit.stir(edit rng, lost) }
+    audit.expect_honest_reports()
+  }
+
+  audit.expect_settled()
+  audit.expect_honest_reports()
+  audit
+}
+
+test "whichever survivors are lost between plans, what they reported still counts" (
+  size: ClusterSize,
+  seed: Int,
+  drops: Drops,
+) {
+  _ = lose_survivors_between_plans(size, seed, drops)
+}
 
 test "a second recovery hides no loss, however little its one survivor had copied" {
   var audit = Audit(3, 1, 0)

@@ -15,6 +15,8 @@ pub type Fleet {
   pub readonly servers: Map<Name, Server>,
   pub readonly coordinator: Coordinator,
   pub readonly sent: List<Packet<Body>> = [],
+  // Every plan that was ever drawn up, whatever became of it.
+  pub readonly drawn: List<Frozen<Plan>> = [],
   // Each plan as it was on offer when the operator approved it.
   pub readonly approved: Map<ClusterId, Frozen<Plan>> = Map(),
   pub readonly clusters: ProofOnly<Clusters>,
@@ -239,6 +241,7 @@ pub fn Fleet.cue(edit self, cue: Cue) {
     :crash => @coordinator.restart()
   }
 
+  if @coordinator.stage is :proposed(offered) { @drawn.push_unique(offered) }
   @sent.extend(outbox)
   proof coordinator_keeps_track(@clusters, earlier, scene_of(@servers, @sent, @coordinator))
 }

@@ -9,6 +9,11 @@ import ./rules { agree }
 import ./steps { nodes_agree }
 import ./theorems { is_tracked }
 
+// The operator can read this plan's losses: either as it's offered, or in the loss report.
+pub spec fn is_shown(state: Fleet, recovery: Frozen<Plan>) -> Bool {
+  state.coordinator.stage == :proposed(recovery) or state.coordinator.applied.has(recovery)
+}
+
 // A server of the old cluster has committed the entry: either one that's still in it, or a survivor
 // before it left, or each founder as it joined. No server forgets a commit, so this covers all of
 // the past.
@@ -64,6 +69,32 @@ pub proof fn nothing_is_lost_silently(state: Fleet, recovery: Frozen<Plan>, name
   }
 
   old_server_is_known(state, recovery, name)
+}
+
+// No later plan for the same cluster has a report from this server.
+pub spec fn is_last_plan_with(state: Fleet, earlier: Plan, name: Name) -> Bool {
+  every later in state.drawn {
+    if later.replaces() == earlier.replaces() and later.voters().has(name) {
+      later.id <= earlier.id
+    }
+  }
+}
+
+// Rule 6. All that's in the last report that a server made for a plan is kept or listed as stranded
+// by its cluster's recovery, whatever became of that plan, unless it has handed in a later log.
+pub proof fn no_report_is_forgotten(
+  state: Fleet,
+  recovery: Frozen<Plan>,
+  earlier: Frozen<Plan>,
+  report: Report,
+) {
+  require is_shown(state, recovery)
+  require state.drawn.has(earlier), earlier.replaces() == recovery.replaces()
+  require earlier.survivors.has(report), is_last_plan_with(state, earlier, report.name)
+  require state.coordinator.returned.get(report.name)?.cluster != report.cluster
+  claim if loss.assess(recovery, state.coordinator) returns losses {
+    loss.accounts_for(report.disk.log.entries, recovery.history, losses.stranded)
+  }
 }
 
 spec fn has_heard_everyone(state: Fleet, recovery: Plan) -> Bool {
