@@ -1,7 +1,8 @@
 // What the operator reads: a plan before approving it, and the loss report afterward.
 import ./coordinator { Coordinator }
+import ./log { Name }
 import ./loss { Fate, Finding }
-import ./plan { Plan }
+import ./plan { ClusterId, Plan }
 import ./raft { Disk }
 import ./wording
 
@@ -55,8 +56,8 @@ fn losses(recovery: Plan, coordinator: Coordinator) -> Text {
   known = recovery.known_committed
   known_range: Text = if known == 0 { "none" } else { wording.entry_range(1, known) }
   var text = "Known committed, and kept: {known_range}.\n"
-  text.add(findings("Uncertain, and kept", found.uncertain))
-  text.add(findings("Stranded, and not kept", found.stranded))
+  text.add(findings("Uncertain, and kept", found.uncertain, found.as_of))
+  text.add(findings("Stranded, and not kept", found.stranded, found.as_of))
   if found.unheard.is_empty() {
     return text + "Every old server has reported, so no other committed entry is lost.\n"
   }
@@ -65,13 +66,18 @@ fn losses(recovery: Plan, coordinator: Coordinator) -> Text {
   text + "May have been lost: anything from entry {known + 1} on that only they hold.\n"
 }
 
-fn findings(heading: Str, list: [Finding]) -> Text {
+fn findings(heading: Str, list: [Finding], as_of: Map<Name, ClusterId>) -> Text {
   if list.is_empty() { return "{heading}: none.\n" }
-  "{heading}:\n{wording.columns(list.map(finding_cells))}"
+  "{heading}:\n{wording.columns(list.map(found => finding_cells(found, as_of)))}"
 }
 
-fn finding_cells(found: Finding) -> List<Text> {
-  holders = "on {wording.names(found.holders)}"
+fn finding_cells(found: Finding, as_of: Map<Name, ClusterId>) -> List<Text> {
+  var holders = "on"
+  for name in found.holders {
+    holders.add(" {name}")
+    if as_of.get(name) is some(id) { holders.add(" (as of plan {id})") }
+  }
+
   wording.entry_cells(found.number, found.entry) + [verdict(found.fate), holders]
 }
 

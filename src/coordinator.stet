@@ -26,6 +26,9 @@ pub type Notice =
 
 pub data NotProposed { id: ClusterId }
 
+// What a server reported for this plan. It may have moved on since.
+pub data DatedReport { as_of: ClusterId, report: Report }
+
 // All of this is saved before anything is sent, except what `restart` drops.
 pub type Coordinator {
   // Every server there has ever been, with the cluster that it belongs in.
@@ -35,6 +38,8 @@ pub type Coordinator {
   pub readonly applied: List<Frozen<Plan>> = [],
   // The logs of the old members that came back, as they were when they were shut out.
   pub readonly returned: Map<Name, Frozen<Report>> = Map(),
+  // Each server's report for the last plan that it was in, whatever became of that plan.
+  pub readonly reported: Map<Name, DatedReport> = Map(),
   pub readonly last_survey: Int = 0,
   pub readonly last_plan: ClusterId = 0,
   ticks: Int = 0,
@@ -79,6 +84,10 @@ pub type Coordinator {
     if @stage is :surveying(_, _) { identical(@stage, old @stage) }
   }
   claim every method except [receive] { identical(@returned, old @returned) }
+  // A report is kept through a crash, a cancel, a refusal and a survey that finds no plan.
+  claim every method {
+    identical(@reported, old @reported) or (@stage is :proposed(open) and open.id > old @last_plan)
+  }
 
 pub spec fn newest_cluster(applied: [Frozen<Plan>]) -> Int {
   if applied.size == 0 { 0 } else { applied[applied.size - 1].id }
@@ -94,6 +103,12 @@ pub fn Coordinator.new(names: [Name]) -> Coordinator {
 
 // The cluster that hasn't been replaced. No other can be recovered.
 pub fn Coordinator.cluster(self) -> ClusterId { @applied.last()?.id else 0 }
+
+// A report counts only for the cluster that it was made in.
+pub fn Coordinator.reported_in(self, cluster: ClusterId, name: Name) -> read DatedReport? {
+  dated = try @reported.get(name)
+  if dated.report.cluster == cluster { dated } else { none }
+}
 
 pub fn Coordinator.enroll(edit self, name: Name, cluster: ClusterId) { @roster[name] = cluster }
 
@@ -178,6 +193,7 @@ pub fn Coordinator.tick(edit self, edit outbox: Outbox) -> Notice? {
       identical(@stage, old @stage)
     } else if @stage is :proposed(drawn) {
       is_drawn_from(drawn, reports, @roster)
+        and takes_in(drawn.id, drawn.survivors, old @reported, @reported)
     } else {
       @stage is :idle and result is some(:no_plan(_))
     }
@@ -211,11 +227,36 @@ pub spec fn is_drawn_from(
     }
 }
 
+// Each survivor's report takes the place of its earlier one, and every other server's stays.
+pub spec fn takes_in(
+  id: ClusterId,
+  survivors: [Report],
+  before: Map<Name, DatedReport>,
+  after: Map<Name, DatedReport>,
+) -> Bool {
+  every name: Name {
+    if survivors.any(survivor => survivor.name == name) {
+      after.get(name) is some(dated)
+        and dated.as_of == id
+        and dated.report.name == name
+        and survivors.has(dated.report)
+    } else {
+      after.get(name) == before.get(name)
+    }
+  }
+}
+
 fn Coordinator.finish_survey(edit self, reports: [Report]) -> Notice {
   proved require every report in reports { report.cluster == newest_cluster(@applied) }
 
   @stage = :idle
   drawn = plan.draw(@last_plan + 1, reports) catch reason { return :no_plan(reason) }
+  for done, report in drawn.survivors {
+    invariant takes_in(drawn.id, drawn.survivors[..done], old @reported, @reported)
+
+    @reported[report.name] = DatedReport { as_of: drawn.id, report }
+  }
+
   @last_plan = drawn.id
   @stage = :proposed(Frozen.of(drawn))
   :drawn(@last_plan)

@@ -1,8 +1,8 @@
 // Works out what a recovery costs, from the logs of the survivors and of any servers that came
-// back, and from what the recovery before it kept.
+// back, from what the others reported for earlier plans, and from what the recovery before it kept.
 import ./coordinator { Coordinator }
 import ./log { Entry, Log, Name }
-import ./plan { Plan, Report }
+import ./plan { ClusterId, Plan, Report }
 import ./raft { Disk }
 import ./wire { coordinator_name }
 
@@ -15,6 +15,8 @@ pub data Losses {
   uncertain: List<Finding>,  // kept, though no survivor knew them to be committed
   stranded: List<Finding>,   // in some old log, but not in the new cluster's
   unheard: List<Name>,       // old servers, whose logs may hold more
+  // For each of those whose report for an earlier plan is counted, that plan.
+  as_of: Map<Name, ClusterId> = Map(),
 }
 
 pub fn assess(recovery: Plan, coordinator: Coordinator) -> Losses {
@@ -30,6 +32,18 @@ pub fn assess(recovery: Plan, coordinator: Coordinator) -> Losses {
         some(report) => accounts_for(report.disk.log.entries, recovery.history, result.stranded)
         none => result.unheard.has(name)
       }
+    }
+  }
+
+  // So is every entry that one of those reported for an earlier plan, and it's said which plan.
+  claim every name: Name {
+    if result.unheard.has(name)
+        and coordinator.reported.get(name) is some(dated)
+        and dated.report.cluster == recovery.replaces() {
+      accounts_for(dated.report.disk.log.entries, recovery.history, result.stranded)
+        and result.as_of.get(name) == dated.as_of
+    } else {
+      not result.as_of.has(name)
     }
   }
 
@@ -92,7 +106,36 @@ pub fn assess(recovery: Plan, coordinator: Coordinator) -> Losses {
     accounts_for(witness.disk.log.entries, recovery.history, stranded)
   }
 
-  Losses { uncertain, stranded, unheard }
+  as_of = date_reports(unheard, recovery.replaces(), coordinator)
+  Losses { uncertain, stranded, unheard, as_of }
+}
+
+// Returns the last plan for this cluster that each of these servers was in, if there was one.
+fn date_reports(
+  names: [Name],
+  cluster: ClusterId,
+  coordinator: Coordinator,
+) -> Map<Name, ClusterId> {
+  claim every name: Name {
+    result.get(name)
+      == if names.has(name) { coordinator.reported_in(cluster, name)?.as_of } else { none }
+  }
+
+  var as_of = Map<Name, ClusterId>()
+  for done, name in names {
+    invariant every other: Name {
+      as_of.get(other)
+        == if names[..done].has(other) {
+          coordinator.reported_in(cluster, other)?.as_of
+        } else {
+          none
+        }
+    }
+
+    if coordinator.reported_in(cluster, name) is some(dated) { as_of[name] = dated.as_of }
+  }
+
+  as_of
 }
 
 // A server of the old cluster that isn't one of the survivors.
@@ -111,7 +154,7 @@ pub fn inheritance(earlier: Plan) -> Report {
 }
 
 // The survivors' reports, the history that their cluster started with if a plan founded it, and the
-// logs that were handed in by those left behind.
+// last logs of those left behind.
 pub spec fn witnesses_of(recovery: Plan, coordinator: Coordinator) -> [Report] {
   recovery.survivors
     + coordinator.applied
@@ -119,7 +162,15 @@ pub spec fn witnesses_of(recovery: Plan, coordinator: Coordinator) -> [Report] {
       .map(earlier => inheritance(earlier))
     + coordinator.roster.keys()
       .filter(name => is_left_behind(name, recovery, coordinator))
-      .filter_map(name => coordinator.returned.get(name)?.value)
+      .filter_map(name => last_log(name, recovery, coordinator))
+}
+
+// The log that this server handed in, or else its last report for a plan for the same cluster.
+pub spec fn last_log(name: Name, recovery: Plan, coordinator: Coordinator) -> Report? {
+  match coordinator.returned.get(name) {
+    some(report) => report.value
+    none => coordinator.reported_in(recovery.replaces(), name)?.report
+  }
 }
 
 spec fn holds(witness: Report, found: Finding) -> Bool {
@@ -153,7 +204,7 @@ pub spec fn rules_out(disk: Disk, at: Int, entry: Entry) -> Bool {
   }
 }
 
-// Returns the old cluster's logs, and the names of its servers that haven't reported theirs.
+// Returns the old cluster's logs, and the names of its servers that may have more.
 fn call_witnesses(recovery: Plan, coordinator: Coordinator) -> (List<Report>, List<Name>) {
   claim result.0 == witnesses_of(recovery, coordinator)
   claim every name in result.1 {
@@ -170,6 +221,9 @@ fn call_witnesses(recovery: Plan, coordinator: Coordinator) -> (List<Report>, Li
       match coordinator.returned.get(name) {
         some(report) => result.0.has(report.value)
         none => result.1.has(name)
+          and if coordinator.reported_in(cluster, name) is some(dated) {
+            result.0.has(dated.report)
+          }
       }
     }
   }
@@ -180,11 +234,22 @@ fn call_witnesses(recovery: Plan, coordinator: Coordinator) -> (List<Report>, Li
   }
 
   voters = recovery.voters()
+  spec before = witnesses
   for name, cluster in coordinator.roster {
+    invariant witnesses
+      == before
+        + coordinator.roster.keys()[..coordinator.roster.size - _rest.size()]
+          .filter(other => is_left_behind(other, recovery, coordinator))
+          .filter_map(other => last_log(other, recovery, coordinator))
+
     if cluster != recovery.replaces() or voters.has(name) { continue }
     match coordinator.returned.get(name) {
       some(report) => witnesses.push(report.value)
-      none => unheard.push(name)
+      none => {
+        // An earlier report shows what it had then, and not that it has nothing more.
+        unheard.push(name)
+        if coordinator.reported_in(cluster, name) is some(dated) { witnesses.push(dated.report) }
+      }
     }
   }
 
@@ -245,7 +310,7 @@ fn add_stranded(history: [Entry], entries: [Entry], edit found: Set<(Size, Entry
 data Evidence {
   witnesses: List<Report>,
   known: List<Entry>,  // the most that any witness knows to be committed
-  is_complete: Bool,   // whether every server of the old cluster is a witness, and has stopped
+  is_complete: Bool,   // whether every old server has stopped, just as it's witnessed here
 }
 
 fn Evidence.examine(self, at: Size, entry: Entry) -> Finding {

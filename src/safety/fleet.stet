@@ -1,10 +1,10 @@
 // The real servers and the real coordinator, on the worst network there could be: any packet that
 // was ever sent may arrive at any time, any number of times or never. The command doesn't run this.
 // It's here so that the claims below, which are about all the nodes together, hold of every run.
-import ../coordinator { Coordinator, newest_cluster }
+import ../coordinator { Coordinator, newest_cluster, takes_in }
 import ../log { Name }
 import ../network { Packet }
-import ../plan { ClusterId, Plan }
+import ../plan { ClusterId, Plan, Report }
 import ../raft { BatchSize, Disk }
 import ../server { Server }
 import ../wire { Body, Outbox }
@@ -72,14 +72,38 @@ pub type Fleet {
       and server.standing is :shut_out(_)
       and server.is_described_by(report)
   }
+  // Rule 6. A report is on file until its server is in a later plan for the same cluster.
+  claim every earlier in @drawn {
+    every survivor in earlier.survivors { is_on_file(survivor.name, earlier, @coordinator) }
+  }
+  // Each report on file was made for the plan that it names, and its commits are real.
+  claim every name, dated in @coordinator.reported {
+    dated.report.name == name and any earlier in @drawn {
+      earlier.id == dated.as_of and earlier.survivors.has(dated.report)
+    }
+  }
+  claim every earlier in @drawn {
+    every survivor in earlier.survivors { is_borne_out(survivor, @servers) }
+  }
 
   // The rest is what makes those hold from one step to the next.
+  claim every earlier in @drawn {
+    earlier.id <= @coordinator.last_plan
+      and (every other in @drawn {
+        if other.id == earlier.id { other == earlier }
+      })
+      and every past in @coordinator.applied {
+        if past.replaces() == earlier.replaces() { earlier.id <= past.id }
+      }
+  }
+  claim every past in @coordinator.applied { @drawn.has(past) }
+  claim if @coordinator.stage is :proposed(open) | :approved(open, _) { @drawn.has(open) }
   claim every id, _ in @clusters.by_id { id <= newest_cluster(@coordinator.applied) }
   claim every packet in @sent { is_still_true(packet, @servers, @coordinator, @approved) }
   claim every id, given in @approved { id == given.id and id <= @coordinator.last_plan }
-  claim if @coordinator.stage is :proposed(open) | :approved(open, _) {
-    every a in open.survivors {
-      every b in open.survivors {
+  claim every earlier in @drawn {
+    every a in earlier.survivors {
+      every b in earlier.survivors {
         if a.name == b.name { a == b }
       }
     }
@@ -87,7 +111,7 @@ pub type Fleet {
   claim match @coordinator.stage {
     :idle => true
     :surveying(_, reports) => every name, report in reports {
-      report.name == name and @servers.has(name)
+      report.name == name and is_borne_out(report, @servers)
     }
     :proposed(open) => not @approved.has(open.id)
     :approved(open, holding) => @approved.get(open.id) == open
@@ -117,6 +141,24 @@ pub spec fn home_of(server: Server, coordinator: Coordinator) -> ClusterId {
   }
 }
 
+// This survivor of the earlier plan has left that cluster in its recovery, or else the coordinator
+// has its report for that plan or a later one.
+pub spec fn is_on_file(name: Name, earlier: Plan, coordinator: Coordinator) -> Bool {
+  home = earlier.replaces()
+  (any past in coordinator.applied { past.replaces() == home and past.voters().has(name) })
+    or (coordinator.roster.get(name) == home
+      and coordinator.reported.get(name) is some(dated)
+      and dated.report.cluster == home
+      and dated.as_of >= earlier.id)
+}
+
+// However old the report is, its server still has all that it said was committed.
+pub spec fn is_borne_out(report: Report, servers: Map<Name, Server>) -> Bool {
+  servers.get(report.name) is some(server)
+    and server.cluster >= report.cluster
+    and server.replica.disk.committed_entries().starts_with(report.disk.committed_entries())
+}
+
 spec fn is_held_for(server: Server?, id: ClusterId) -> Bool {
   server is some(found) and found.standing is :held(held) and held.id == id
 }
@@ -135,7 +177,7 @@ spec fn is_still_true(
     :order(:release(id)) =>
       approved.has(id) and not coordinator.has_applied(id) and not coordinator.is_applying(id)
     :order(:shut_out(by)) => by <= newest_cluster(coordinator.applied)
-    :answer(:report(_, report)) => report.name == packet.from and servers.has(packet.from)
+    :answer(:report(_, report)) => report.name == packet.from and is_borne_out(report, servers)
     :answer(:holding(id)) => approved.has(id)
       and if coordinator.is_applying(id) { is_held_for(servers.get(packet.from), id) }
     :answer(:last_report(report)) => servers.get(packet.from) is some(server)
@@ -234,11 +276,24 @@ pub fn Fleet.deliver_to_coordinator(edit self, at: Size) {
 pub fn Fleet.cue(edit self, cue: Cue) {
   spec earlier = scene_of(@servers, @sent, @coordinator)
   var outbox: Outbox = []
+  spec before = @coordinator
   match cue {
     :tick => _ = @coordinator.tick(edit outbox)
     :survey => _ = @coordinator.start_survey()
     :cancel => _ = @coordinator.cancel()
     :crash => @coordinator.restart()
+  }
+
+  prove if @coordinator.stage is :proposed(open) {
+    every survivor in open.survivors { @coordinator.roster.get(survivor.name) == open.replaces() }
+  }
+
+  prove identical(@coordinator.reported, before.reported)
+    or (@coordinator.stage is :proposed(open)
+      and takes_in(open.id, open.survivors, before.reported, @coordinator.reported))
+
+  prove every past in @drawn {
+    every survivor in past.survivors { is_on_file(survivor.name, past, @coordinator) }
   }
 
   if @coordinator.stage is :proposed(offered) { @drawn.push_unique(offered) }

@@ -1,13 +1,16 @@
 // The loss report is true of the servers themselves, including those that it hasn't heard from.
 import ../log { Entry, Name }
-import ../loss { Finding, inheritance, is_founded, is_left_behind, rules_out, witnesses_of }
+import ../loss {
+  Finding, inheritance, is_founded, is_left_behind, last_log, rules_out, witnesses_of,
+}
 import ../plan { Plan, Report }
 import ./cluster { log_fits }
-import ./fleet { Fleet }
+import ./fleet { Fleet, is_borne_out, is_on_file, scene_of }
 import ./history { terms_never_fall }
 import ./rules { agree }
 import ./steps { nodes_agree }
 import ./theorems { is_tracked }
+import ./tracking { confirmed_is_orderly }
 
 // The operator can read this plan's losses: either as it's offered, or in the loss report.
 pub spec fn is_shown(state: Fleet, recovery: Frozen<Plan>) -> Bool {
@@ -17,8 +20,9 @@ pub spec fn is_shown(state: Fleet, recovery: Frozen<Plan>) -> Bool {
 // A server of the old cluster has committed the entry: either one that's still in it, or a survivor
 // before it left, or each founder as it joined. No server forgets a commit, so this covers all of
 // the past.
-pub spec fn was_committed(state: Fleet, recovery: Plan, at: Int, entry: Entry) -> Bool {
-  (any survivor in recovery.survivors { survivor.disk.has_committed(at, entry) })
+pub spec fn was_committed(state: Fleet, recovery: Frozen<Plan>, at: Int, entry: Entry) -> Bool {
+  (state.coordinator.applied.has(recovery)
+      and any survivor in recovery.survivors { survivor.disk.has_committed(at, entry) })
     or (any earlier in state.coordinator.applied {
       earlier.id == recovery.replaces() and earlier.history.get(at) == entry
     })
@@ -27,14 +31,14 @@ pub spec fn was_committed(state: Fleet, recovery: Plan, at: Int, entry: Entry) -
     }
 }
 
-spec fn is_true(found: Finding, state: Fleet, recovery: Plan) -> Bool {
+spec fn is_true(found: Finding, state: Fleet, recovery: Frozen<Plan>) -> Bool {
   found.fate is :unknown
     or (found.fate is :committed) == was_committed(state, recovery, found.number - 1, found.entry)
 }
 
-// "Was committed" and "was never committed" are never wrong.
+// "Was committed" and "was never committed" are never wrong, however old the reports.
 pub proof fn verdicts_are_true(state: Fleet, recovery: Frozen<Plan>) {
-  require state.coordinator.applied.has(recovery)
+  require is_shown(state, recovery)
   claim if loss.assess(recovery, state.coordinator) returns losses {
     (every found in losses.uncertain { is_true(found, state, recovery) })
       and every found in losses.stranded { is_true(found, state, recovery) }
@@ -42,7 +46,7 @@ pub proof fn verdicts_are_true(state: Fleet, recovery: Frozen<Plan>) {
 
   if loss.assess(recovery, state.coordinator) returns losses {
     // `assess` claims that each verdict is founded on the witnesses, so both lists go the same way.
-    is_final = losses.unheard.is_empty()
+    is_final = losses.unheard.is_empty() and state.coordinator.has_applied(recovery.id)
     prove every found in losses.uncertain { is_true(found, state, recovery) } by {
       founded_is_true(state, recovery, found, is_final)
     }
@@ -95,6 +99,19 @@ pub proof fn no_report_is_forgotten(
   claim if loss.assess(recovery, state.coordinator) returns losses {
     loss.accounts_for(report.disk.log.entries, recovery.history, losses.stranded)
   }
+
+  if recovery.voters().has(report.name) {
+    prove earlier == recovery
+  } else {
+    prove every past in state.coordinator.applied {
+      if past.replaces() == recovery.replaces() { past == recovery }
+    }
+
+    prove is_on_file(report.name, earlier, state.coordinator)
+    prove is_left_behind(report.name, recovery, state.coordinator)
+    prove not state.coordinator.returned.has(report.name)
+    prove state.coordinator.reported.get(report.name)?.report == report
+  }
 }
 
 spec fn has_heard_everyone(state: Fleet, recovery: Plan) -> Bool {
@@ -125,22 +142,65 @@ spec fn is_real(state: Fleet, report: Report) -> Bool {
   state.clusters.confirms(report) or is_inherited(state, report)
 }
 
-// A witness is a survivor, the history that the cluster started with, or else a server that's still
-// just as it reported.
-proof fn witness_is_real(state: Fleet, recovery: Frozen<Plan>, witness: Report) {
-  require state.coordinator.applied.has(recovery),
-    witnesses_of(recovery, state.coordinator).has(witness)
-  claim witness.cluster == recovery.replaces() and is_real(state, witness)
-  claim recovery.survivors.has(witness)
-    or is_inherited(state, witness)
-    or (state.servers.get(witness.name) is some(server) and server.is_described_by(witness))
+// What the old cluster has committed is in these: the survivors as they left it, the history that
+// it started with, and the servers that are still in it.
+spec fn is_authority(state: Fleet, recovery: Frozen<Plan>, report: Report) -> Bool {
+  report.cluster == recovery.replaces()
+    and is_real(state, report)
+    and ((state.coordinator.applied.has(recovery) and recovery.survivors.has(report))
+      or is_inherited(state, report)
+      or (state.servers.get(report.name) is some(server) and server.is_described_by(report)))
+}
 
-  if not is_inherited(state, witness) {
-    prove recovery.survivors.has(witness) or any name, report in state.coordinator.returned {
-      is_left_behind(name, recovery, state.coordinator) and report.value == witness
+// Any other witness is a report that's borne out by a server that's still in the old cluster.
+proof fn witness_stayed(state: Fleet, recovery: Frozen<Plan>, witness: Report) {
+  require is_shown(state, recovery), witnesses_of(recovery, state.coordinator).has(witness)
+  require not is_inherited(state, witness)
+  require not (state.coordinator.applied.has(recovery) and recovery.survivors.has(witness))
+  claim is_borne_out(witness, state.servers)
+  claim state.servers.get(witness.name)?.cluster == recovery.replaces()
+
+  if not recovery.survivors.has(witness) {
+    prove any name in state.coordinator.roster.keys() {
+      is_left_behind(name, recovery, state.coordinator)
+        and last_log(name, recovery, state.coordinator) == witness
     }
 
-    is_tracked(state, witness.name)
+    prove is_left_behind(witness.name, recovery, state.coordinator)
+      and last_log(witness.name, recovery, state.coordinator) == witness
+  }
+}
+
+// A witness may be out of date, but then its server has committed all that it had, and maybe more.
+spec fn up_to_date(state: Fleet, recovery: Frozen<Plan>, witness: Report) -> Report {
+  opaque
+
+  require is_shown(state, recovery), witnesses_of(recovery, state.coordinator).has(witness)
+  claim is_authority(state, recovery, result)
+  claim result == witness or state.clusters.confirms(result)
+  claim result.disk.committed_entries().starts_with(witness.disk.committed_entries())
+
+  prove witness.cluster == recovery.replaces()
+
+  if is_inherited(state, witness) { return witness }
+  if state.coordinator.applied.has(recovery) and recovery.survivors.has(witness) { return witness }
+  proof witness_stayed(state, recovery, witness)
+  proof is_tracked(state, witness.name)
+  state.servers[witness.name].report()
+}
+
+// Terms never fall along a log, so more commits can only rule out more.
+proof fn stays_ruled_out(state: Fleet, witness: Report, current: Report, at: Int, entry: Entry) {
+  require current == witness or state.clusters.confirms(current), rules_out(witness.disk, at, entry)
+  require current.disk.committed_entries().starts_with(witness.disk.committed_entries())
+  claim rules_out(current.disk, at, entry)
+
+  if current != witness {
+    confirmed_is_orderly(
+      state.clusters,
+      scene_of(state.servers, state.sent, state.coordinator),
+      current,
+    )
   }
 }
 
@@ -189,8 +249,11 @@ proof fn ruled_out_is_uncommitted(
 }
 
 proof fn founded_is_true(state: Fleet, recovery: Frozen<Plan>, found: Finding, is_final: Bool) {
-  require state.coordinator.applied.has(recovery),
-    if is_final { has_heard_everyone(state, recovery) }
+  require is_shown(state, recovery)
+  require if is_final {
+    state.coordinator.applied.has(recovery) and has_heard_everyone(state, recovery)
+  }
+
   require is_founded(found, witnesses_of(recovery, state.coordinator), is_final)
   claim is_true(found, state, recovery)
 
@@ -199,29 +262,31 @@ proof fn founded_is_true(state: Fleet, recovery: Frozen<Plan>, found: Finding, i
   prove every witness in heard {
     if witness.disk.has_committed(at, entry) { was_committed(state, recovery, at, entry) }
   } by {
-    witness_is_real(state, recovery, witness)
+    prove up_to_date(state, recovery, witness).disk.has_committed(at, entry)
   }
 
   prove every witness in heard {
     if rules_out(witness.disk, at, entry) { not was_committed(state, recovery, at, entry) }
   } by {
-    witness_is_real(state, recovery, witness)
-    prove every survivor in recovery.survivors { not survivor.disk.has_committed(at, entry) } by {
-      witness_is_real(state, recovery, survivor)
-      ruled_out_is_uncommitted(state, witness, survivor, at, entry)
+    spec current = up_to_date(state, recovery, witness)
+    stays_ruled_out(state, witness, current, at, entry)
+    prove every survivor in recovery.survivors {
+      if state.coordinator.applied.has(recovery) { not survivor.disk.has_committed(at, entry) }
+    } by {
+      ruled_out_is_uncommitted(state, current, survivor, at, entry)
     }
 
     prove every earlier in state.coordinator.applied {
       if earlier.id == recovery.replaces() { earlier.history.get(at) != entry }
     } by {
-      ruled_out_is_uncommitted(state, witness, inheritance(earlier), at, entry)
+      ruled_out_is_uncommitted(state, current, inheritance(earlier), at, entry)
     }
 
     prove every name, server in state.servers {
       if server.cluster == recovery.replaces() { not server.replica.disk.has_committed(at, entry) }
     } by {
       is_tracked(state, name)
-      ruled_out_is_uncommitted(state, witness, server.report(), at, entry)
+      ruled_out_is_uncommitted(state, current, server.report(), at, entry)
     }
   }
 
