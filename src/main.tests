@@ -3,6 +3,7 @@ import server/scenarios { CommandResult, run_command }
 
 const examples = embed "../examples/"
 const transcripts = embed "../test/expected/"
+const between_plans = embed "../test/between-plans/"
 
 fn with_tool(scene: fn()) { scenarios.run(main, autostart: false, files: [], scene) }
 
@@ -240,6 +241,29 @@ test "the cargo of a survivor that's lost between two plans is listed, before ap
     lost,
     "Not heard from: a b c d.",
   ])
+}
+
+test "each transcript of a recovery with several plans is what its own commands print"
+    with scenarios {
+  transcript = between_plans[each(0..between_plans.size)].1.utf8_lossy()
+  commands = transcript.lines().filter_map(line => line.strip_prefix("> ")).join("\n")
+  with_tool(() => {
+    expect run_command("", input: commands) == CommandResult { stdout: transcript }
+  })
+}
+
+test "a survey that finds no plan neither adds a report nor replaces one" with scenarios {
+  healthy = "restart c d e; wait; at a write salt; wait; plan; crash a c d e"
+  expect_story("{flooded}; plan; crash b; {healthy}; restart b; plan", [
+    "there's no plan: the cluster isn't broken",
+    "rum  may have been committed  on b a (as of plan 1)\n  Stranded, and not kept: none.",
+  ])
+}
+
+test "a server that's back since the plan is shut out, unless there's a new plan" with scenarios {
+  back = "servers a b c d e; wait; crash b c d e; plan; restart b; wait"
+  expect_story("{back}; approve 1; wait", ["plan 1 is applied", "b is shut out"])
+  expect_story("{back}; plan; approve 2; wait", ["whose voters are a b.", "b joins cluster 2"])
 }
 
 test "old members get no plan, even if the whole new cluster is lost" with scenarios {

@@ -13,6 +13,14 @@ set -eu
 grep -q 'Known committed, and kept: entries 1 to 50002\.' out
 [ "$(grep -c 'late .* was committed  on a b c$' out)" = 50000 ]
 
+# 50,000 entries are only in the report of a survivor that's lost between two plans.
+{
+  printf 'servers a b c d e\nwait\nisolate e\n'
+  seq -f 'at a write tea %.0f' 50000
+  printf 'wait 2000\ncrash a b c\nheal\nplan\ncrash d\nplan\n'
+} | "$PROGRAM" > out
+[ "$(grep -c 'tea .* was committed  on d (as of plan 1)$' out)" = 50000 ]
+
 # 51 of 101 servers are lost, and come back.
 lost=$(seq -s ' ' -f 's%.0f' 51)
 "$PROGRAM" > out <<SCRIPT

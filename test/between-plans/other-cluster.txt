@@ -1,0 +1,90 @@
+> servers a b c d e
+> wait
+  [8] a leads cluster 0 in term 1
+  [14] a commits entry 2 in cluster 0
+> isolate a
+> at a write salt
+  a takes it as entry 3.
+> wait 200
+  [132] d leads cluster 0 in term 2
+  [137] d commits entry 3 in cluster 0
+> at b write tea
+  d takes it as entry 4.
+> wait
+  [306] d commits entry 4 in cluster 0
+> crash c d e
+> crash a b
+> restart a b
+> heal
+> plan
+  [500] plan 1 is drawn up
+  Plan 1: replace cluster 0 with cluster 1, whose voters are a b.
+    survivor  term  entries  committed  voters
+    a         2     3        2          a b c d e
+    b         2     4        4          a b c d e
+  The best history is b's log.
+  Known committed, and kept: entries 1 to 4.
+  Uncertain, and kept: none.
+  Stranded, and not kept:
+    entry 3  term 1  salt  was never committed  on a
+  Not heard from: c d e.
+  May have been lost: anything from entry 5 on that only they hold.
+  To go ahead: approve 1
+> plan
+  [500] plan 1 is canceled
+  [600] plan 2 is drawn up
+  Plan 2: replace cluster 0 with cluster 2, whose voters are a b.
+    survivor  term  entries  committed  voters
+    a         2     3        2          a b c d e
+    b         2     4        4          a b c d e
+  The best history is b's log.
+  Known committed, and kept: entries 1 to 4.
+  Uncertain, and kept: none.
+  Stranded, and not kept:
+    entry 3  term 1  salt  was never committed  on a
+  Not heard from: c d e.
+  May have been lost: anything from entry 5 on that only they hold.
+  To go ahead: approve 2
+> approve 2
+> wait
+  [608] b holds still for plan 2
+  [609] a holds still for plan 2
+  [610] plan 2 is applied
+  [611] a joins cluster 2
+  [613] b joins cluster 2
+  [652] b leads cluster 2 in term 4
+  [658] b commits entry 6 in cluster 2
+> crash a
+> plan
+  [800] plan 3 is drawn up
+  Plan 3: replace cluster 2 with cluster 3, whose voters are b.
+    survivor  term  entries  committed  voters
+    b         4     6        6          a b
+  The best history is b's log.
+  Known committed, and kept: entries 1 to 6.
+  Uncertain, and kept: none.
+  Stranded, and not kept: none.
+  Not heard from: a.
+  May have been lost: anything from entry 7 on that only they hold.
+  To go ahead: approve 3
+> approve 3
+> wait
+  [806] b holds still for plan 3
+  [808] plan 3 is applied
+  [809] b joins cluster 3
+  [845] b leads cluster 3 in term 6
+  [850] b commits entry 8 in cluster 3
+> report
+  Loss report: cluster 2 replaced cluster 0.
+  Known committed, and kept: entries 1 to 4.
+  Uncertain, and kept: none.
+  Stranded, and not kept:
+    entry 3  term 1  salt  was never committed  on a
+  Not heard from: c d e.
+  May have been lost: anything from entry 5 on that only they hold.
+  Loss report: cluster 3 replaced cluster 2.
+  Known committed, and kept: entries 1 to 6.
+  Uncertain, and kept: none.
+  Stranded, and not kept: none.
+  Not heard from: a.
+  May have been lost: anything from entry 7 on that only they hold.

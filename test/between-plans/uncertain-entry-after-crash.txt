@@ -1,0 +1,57 @@
+> servers a b c d e
+> wait
+  [8] a leads cluster 0 in term 1
+  [14] a commits entry 2 in cluster 0
+> at a write tea
+  a takes it as entry 3.
+> wait 8
+  [107] a commits entry 3 in cluster 0
+> isolate e
+> wait
+> crash a b c
+> heal
+> plan
+  [308] plan 1 is drawn up
+  Plan 1: replace cluster 0 with cluster 1, whose voters are d e.
+    survivor  term  entries  committed  voters
+    d         1     3        3          a b c d e
+    e         1     3        2          a b c d e
+  The best history is d's log.
+  Known committed, and kept: entries 1 to 3.
+  Uncertain, and kept: none.
+  Stranded, and not kept: none.
+  Not heard from: a b c.
+  May have been lost: anything from entry 4 on that only they hold.
+  To go ahead: approve 1
+> cancel
+  [308] plan 1 is canceled
+> crash d coordinator
+> restart coordinator
+> plan
+  [408] plan 2 is drawn up
+  Plan 2: replace cluster 0 with cluster 2, whose voters are e.
+    survivor  term  entries  committed  voters
+    e         1     3        2          a b c d e
+  The best history is e's log.
+  Known committed, and kept: entries 1 to 2.
+  Uncertain, and kept:
+    entry 3  term 1  tea  was committed  on e d (as of plan 1)
+  Stranded, and not kept: none.
+  Not heard from: a b c d.
+  May have been lost: anything from entry 3 on that only they hold.
+  To go ahead: approve 2
+> approve 2
+> wait
+  [412] e holds still for plan 2
+  [414] plan 2 is applied
+  [415] e joins cluster 2
+  [442] e leads cluster 2 in term 3
+  [447] e commits entry 5 in cluster 2
+> report
+  Loss report: cluster 2 replaced cluster 0.
+  Known committed, and kept: entries 1 to 2.
+  Uncertain, and kept:
+    entry 3  term 1  tea  was committed  on e d (as of plan 1)
+  Stranded, and not kept: none.
+  Not heard from: a b c d.
+  May have been lost: anything from entry 3 on that only they hold.
