@@ -25,6 +25,7 @@ type Audit {
   approved: Set<ClusterId> = Set(),
   notices: List<Notice> = [],
   stranded_fates: Set<loss.Fate> = Set(),
+  dated_fates: Set<loss.Fate> = Set(),  // of the stranded entries that only earlier reports have
   writes: Int = 0,
 }
 
@@ -249,6 +250,10 @@ fn Audit.expect_honest_reports(edit self) {
     }
 
     @stranded_fates.extend(losses.stranded.map(found => found.fate))
+    for found in losses.stranded {
+      if found.holders.all(name => losses.as_of.has(name)) { @dated_fates.add(found.fate) }
+    }
+
     @expect_true_verdicts(applied)
     @expect_every_log_counts(applied)
   }
@@ -308,6 +313,8 @@ fn Audit.expect_every_log_counts(self, recovery: Plan) {
 
     is_heard = recovery.voters().has(name) or handed_in.any(told => told.name == name)
     expect losses.unheard.has(name) != is_heard
+    last_plan = books.plans.last_where(past => past.voters().has(name))?.id
+    expect losses.as_of.get(name) == if is_heard { none } else { last_plan }
   }
 }
 
@@ -398,16 +405,36 @@ test "whichever members are left for good, they get going again" (
 
 test "a plan may be applied just as all of its founders are lost" { lose_some_for_good(5, 0, 21) }
 
+// Writes on both sides of some cuts, and leaves no leader to even the logs out.
+fn Audit.drive_logs_apart(edit self, edit rng: random.Rng) {
+  names = @world.servers.keys()
+  for _ in 0..3 {
+    @mend()
+    @world.isolate(rng.sample(names, names.size / 2))
+    for name in names {
+      _ = @write(name)
+      @wait(rng.below(20))
+    }
+  }
+
+  for name in names { @world.crash(name) }
+}
+
 // Loses a server after each plan, and now and then gets one back.
 fn lose_survivors_between_plans(size: ClusterSize, seed: Int, drops: Percent) -> Audit {
   var audit = Audit(size, seed, drops), rng = random.new(seed)
   for _ in 0..rng.below(40) { audit.stir(edit rng, []) }
-  var lost = rng.sample(audit.world.servers.keys(), size / 2)
+  if rng.chance(0.8) { audit.drive_logs_apart(edit rng) }
+  var lost = rng.sample(audit.world.servers.keys(), size / 2 + if rng.chance(0.8) { 1 } else { 0 })
   for _ in 0..5 {
     audit.mend()
     for name in lost { audit.world.crash(name) }
     audit.survey()
     lost = lost.filter(_ => rng.chance(0.9)) + rng.sample(audit.world.servers.keys(), 1)
+    if audit.world.coordinator.stage is :proposed(proposed) and rng.chance(0.4) {
+      lost.push(proposed.source)
+    }
+
     for name in lost { audit.world.crash(name) }
     for _ in 0..rng.below(6) { audit.stir(edit rng, lost) }
     if rng.chance(0.6) { audit.approve() }
@@ -426,6 +453,12 @@ test "whichever survivors are lost between plans, what they reported still count
   drops: Drops,
 ) {
   _ = lose_survivors_between_plans(size, seed, drops)
+}
+
+test "those losses strand entries of every fate that only an earlier report has" {
+  audits = List.filled_by(100, seed => lose_survivors_between_plans(7, seed, 10))
+  for fate in loss.Fate.all { expect audits.any(audit => audit.dated_fates.has(fate)) }
+  expect audits.any(audit => audit.books.size > 2)
 }
 
 test "a second recovery hides no loss, however little its one survivor had copied" {
