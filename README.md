@@ -39,6 +39,8 @@ With no file it reads standard input a line at a time, so you can read a plan be
 | `report` | Prints the loss report. |
 | `status`, `log NAME` | Shows every server, or one server's log. |
 
+**`approve` shuts out any server that has come back since the plan was drawn up,** for good. Run `plan` again first to take it in. If so many are back that they can elect a leader, that cancels the old plan and draws up no new one.
+
 ## How a recovery works
 1. The coordinator collects each survivor's term, vote, log and commit point. The best history is the most up-to-date log that has everything known to be committed (src/plan.stet).
 2. After approval, it asks each survivor to hold still. One that differs from its report refuses, which ends the plan (src/server.stet).
@@ -46,6 +48,12 @@ With no file it reads standard input a line at a time, so you can read a plan be
 4. Raft's messages carry their cluster's number. A server of an older cluster is told that it's shut out, and hands in its log for the report (src/loss.stet).
 
 Each recovery has a loss report of its own. If a later one drops entries that an earlier one kept, because no survivor had copied them yet, it lists them as stranded `on coordinator`.
+
+If a plan is canceled or refused, and one of its survivors is lost before the next, what that server reported still counts as evidence for that cluster. Its entries that aren't kept are listed, and its commits count toward every verdict:
+
+    entry 3  term 1  tea  was committed  on d (as of plan 1)
+
+It may have moved on since, so it's still named as not heard from. Once it's a survivor again, or hands in its log, that log takes the report's place.
 
 ## What's proved, and what's tested
 These are proved of the servers and the coordinator together, for any number of servers, any crashes and membership changes, and a network that loses, repeats and reorders whatever it likes. They're numbered as in NOTES.md.
@@ -55,18 +63,18 @@ These are proved of the servers and the coordinator together, for any number of 
 3. A plan is applied only if each survivor's disk is, at that moment, exactly as the plan describes it. It's applied as soon as all have said that they're holding, since the coordinator last started, and one refusal or a `cancel` before then ends it.
 4. A server that's left behind never gets into a later cluster, and none of its Raft messages, votes included, ever counts there. Only a server whose cluster has been replaced is shut out, and it stays out.
 5. A held server changes nothing on its disk until it's told what became of that very plan. Nobody is released from a plan that was applied, so each of its survivors has either joined or is still held for it. A plan only ever replaces the current cluster, so none is replaced twice.
-6. Every entry of a survivor, or of any server that's still in the old cluster, is either kept or found to be stranded, unless that server is named as not heard from. Every entry that one recovery kept is kept or found to be stranded by the next. Nothing that's kept is called stranded.
+6. Every entry of a survivor, or of any server that's still in the old cluster, is either kept or found to be stranded, unless that server is named as not heard from. Every entry that one recovery kept is kept or found to be stranded by the next. Every entry in the last report that a server made for a plan is kept or found to be stranded by any later plan for that cluster, unless the server has handed in its log. Nothing that's kept is called stranded.
 7. Two servers of one cluster never disagree about a committed entry, and never lead in the same term. No server forgets or changes an entry that it knows to be committed. A follower would panic first, and it's proved that no leader asks it to.
+8. "Was committed" and "was never committed" are true of the whole old cluster, including the servers that haven't been heard from or have moved on since they reported. That holds while a plan is on offer, and once it's applied.
+9. A plan's voters and its history come from the answers to its own survey alone.
 
-The uncertain entries are proved to be exactly the kept ones past those known to be committed. Each verdict is proved to rest on the logs of the survivors and of the old servers that came back, and on the history that their cluster started with:
+The uncertain entries are proved to be exactly the kept ones past those known to be committed. Each verdict is proved to rest on the logs of the survivors and of the old servers that came back, on the others' last reports for a plan for that cluster, and on the history that their cluster started with:
 
 | Verdict | What it rests on |
 |-|-|
 | was committed | One of those logs has it committed. |
-| was never committed | One of them has committed another entry in its place, or a later term's entry before it. Or the plan is applied, every old server has reported, and none has committed it. |
-| may have been committed | None of them has committed it, and either some old server hasn't reported or the plan isn't applied yet. |
-
-Once a plan is applied, the first two verdicts are also proved to be true of the whole old cluster, including the servers that haven't been heard from.
+| was never committed | One of them has committed another entry in its place, or a later term's entry before it. Or the plan is applied, every old server is a survivor or has handed in its log, and none has committed it. |
+| may have been committed | None of them has committed it, and either some old server is named as not heard from or the plan isn't applied yet. |
 
 Of the simulator, it's proved that a write or a change of voters that's made at one server changes no server of another cluster.
 
@@ -79,7 +87,6 @@ Of the simulator, it's proved that a write or a change of voters that's made at 
 **Only tested,** by examples and by random faults in clusters of one to nine servers, with an auditor that sees every disk (src/world.tests):
 - That things get done: a leader is elected, survivors get a plan, an interrupted recovery ends, and old members are shut out and hand in their logs.
 - Judging whether the survivors can still elect a leader.
-- That the verdicts shown with a plan, before it's applied, are true of the old cluster.
 - That the events which it prints really happened, and that it refuses just the outsiders as voters.
 - Reading the script, and the printed text.
 
