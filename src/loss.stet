@@ -35,7 +35,7 @@ pub fn assess(recovery: Plan, coordinator: Coordinator) -> Losses {
     }
   }
 
-  // So is every entry that one of those reported for an earlier plan, and it's said which plan.
+  // What a named one reported for an earlier plan is kept or listed too, and dated by that plan.
   claim every name: Name {
     if result.unheard.has(name)
         and coordinator.reported.get(name) is some(dated)

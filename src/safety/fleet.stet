@@ -284,6 +284,7 @@ pub fn Fleet.cue(edit self, cue: Cue) {
     :crash => @coordinator.restart()
   }
 
+  // Only a new plan changes what's on file, and only for servers that belong in its old cluster.
   prove if @coordinator.stage is :proposed(open) {
     every survivor in open.survivors { @coordinator.roster.get(survivor.name) == open.replaces() }
   }

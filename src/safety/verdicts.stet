@@ -36,7 +36,7 @@ spec fn is_true(found: Finding, state: Fleet, recovery: Frozen<Plan>) -> Bool {
     or (found.fate is :committed) == was_committed(state, recovery, found.number - 1, found.entry)
 }
 
-// "Was committed" and "was never committed" are never wrong, however old the reports.
+// Rule 8. "Was committed" and "was never committed" are never wrong, however old the reports.
 pub proof fn verdicts_are_true(state: Fleet, recovery: Frozen<Plan>) {
   require is_shown(state, recovery)
   claim if loss.assess(recovery, state.coordinator) returns losses {
@@ -100,6 +100,7 @@ pub proof fn no_report_is_forgotten(
     loss.accounts_for(report.disk.log.entries, recovery.history, losses.stranded)
   }
 
+  // Either the report is for this very plan, or its server was left behind and it's still on file.
   if recovery.voters().has(report.name) {
     prove earlier == recovery
   } else {
@@ -152,7 +153,7 @@ spec fn is_authority(state: Fleet, recovery: Frozen<Plan>, report: Report) -> Bo
       or (state.servers.get(report.name) is some(server) and server.is_described_by(report)))
 }
 
-// Any other witness is a report that's borne out by a server that's still in the old cluster.
+// But for that history and those survivors, a witness is borne out by a server that's still there.
 proof fn witness_stayed(state: Fleet, recovery: Frozen<Plan>, witness: Report) {
   require is_shown(state, recovery), witnesses_of(recovery, state.coordinator).has(witness)
   require not is_inherited(state, witness)
