@@ -13,6 +13,9 @@ None.
 7. Two servers of one cluster never disagree about a committed entry.
 8. "Was committed" and "was never committed" are always true of the old cluster, however old the report that they rest on.
 9. An earlier report never makes its server a voter, and never changes what a plan keeps.
+10. No log ever holds two copies with one origin, through any retries, crashes, changes of leader and later recoveries.
+11. Only stranded cargo is restored, with its text unchanged, and only into the current cluster. Unless it "was committed", the operator has to name it.
+12. Cargo is called restored only if the current cluster has committed its copy.
 
 ## Other rules
 - A survivor is any server of the current cluster that answers the survey. Each becomes a voter, even one that was being added or had been removed.
@@ -20,7 +23,7 @@ None.
 - Uncertain entries of the best history are kept, since they may have been acknowledged. The new cluster commits them, and the loss report lists them.
 - A replaced cluster is never recovered again, even if the whole new one is lost. Its members' logs still show in the loss report.
 - A majority that's only cut off can go on committing until word of the new cluster reaches it. Those entries are stranded.
-- A second recovery lists what it drops of the first one's history, and doesn't restore it. The history is always a survivor's log, even a blank one.
+- A second recovery lists what it drops of the first one's history, and only `restore` puts that cargo back. The history is always a survivor's log, even a blank one.
 - An entry that no server marked as committed "was never committed", even if it reached a majority.
 - There's no plan if the survivors can still elect a leader, or if they disagree about a committed entry.
 - "Changed" means any change of term, vote, log, commit point or cluster. A restart alone isn't one.
@@ -36,7 +39,11 @@ None.
 - A request goes only to a leader of the same cluster as the server that it's made at.
 - A blank server starts outside every cut, even if its leader is isolated.
 - The name of a server of another cluster is refused as a voter. To reuse the machine, add it blank under a new name.
+- Stranded cargo is what the loss reports list now, so a plan that's only on offer strands none. If a server hands in a log without an entry of its earlier report, `stranded` no longer lists or counts that cargo, though a copy of it stays in the log.
+- Cargo that one recovery kept and the next one drops has its origin in the cluster that the later one replaced.
+- A survivor that has yet to join is still in the old cluster, so `stranded` and `restore` tell it that its cluster has been replaced.
+- An unknown server is a mistake even while the coordinator is down. Entry 0, or a cluster that never was, just isn't stranded cargo.
 - A refused request is printed, and the script goes on. A mistake in the script ends the run.
 - Names are ASCII letters, digits, `-` and `_`, and no server may be called `coordinator`.
-- A row whose cargo is over 100 characters is printed whole, but isn't lined up with the rest.
+- A row whose cargo is over 100 characters, with any `(from ...)`, is printed whole, but isn't lined up with the rest.
 - Nothing is kept from one run to the next.
