@@ -1,4 +1,5 @@
 // The cargo log that every server keeps, and the memberships that are recorded in it.
+import ./plan { ClusterId }
 
 pub type Name = Text
 pub type Term = Int where it >= 0
@@ -63,12 +64,31 @@ fn is_majority(voters: [Name], agreeing: Set<Name>) -> Bool {
   voters.count(name => agreeing.has(name)) * 2 > voters.size
 }
 
+// A replaced cluster, with an entry's number and term there.
+pub data Origin { cluster: ClusterId, number: Int, term: Term }
+
+Origin is Ordered
+
+// Stranded cargo keeps the origin where it was first stranded, however often it's copied.
+pub data Cargo { origin: Origin, text: Text }
+
 pub type Record =
   | cargo(Text)
+  | copy_of(Cargo)
   | members(Membership)
   | elected(Name)  // A new leader writes this, to commit what it inherited.
 
 pub data Entry { term: Term, record: Record }
+
+// Returns the number of each copy among these entries, by its origin.
+pub fn find_copies(entries: [Entry]) -> Map<Origin, Size> {
+  var copies = Map<Origin, Size>()
+  for at, entry in entries {
+    if entry.record is :copy_of(cargo) { copies[cargo.origin] = at + 1 }
+  }
+
+  copies
+}
 
 // The membership that's in force after the first `size` entries.
 pub spec fn membership_at(entries: [Entry], size: Int) -> Membership {

@@ -1,6 +1,6 @@
 // The everyday rules of one cluster: Raft's elections, replication and membership changes. Nothing
 // here knows about recovery, the network or the clock.
-import ./log { Entry, Log, Name, Record, Term, Tip }
+import ./log { Cargo, Entry, Log, Name, Origin, Record, Term, Tip, find_copies }
 import ./safety/rules { Node, has_receipt, has_slice, has_vote, is_step, leads, may_commit, wins }
 
 const heartbeat_ticks = 5
@@ -62,6 +62,8 @@ pub type Replica {
   pub readonly disk: Disk,
   pub readonly role: Role = :follower(none),
   quiet_ticks: Int = 0,
+  // Where its log has each copy of stranded cargo. This is up to date only while it leads.
+  copies: Map<Origin, Size> = Map(),
   batch_size: BatchSize,                                   // the most entries in one message
   pub readonly inbox: ProofOnly<[Mail]> = proof_only([]),  // all the mail that it has had
 }
@@ -85,7 +87,7 @@ pub type Replica {
   }
   claim every method { @name == old @name }
 
-pub type Refusal = not_leader | already_changing
+pub type Refusal = not_leader | already_changing | already_has(leader: Name, number: Size)
 
 pub fn Replica.new(name: Name, disk: Disk, batch_size: BatchSize) -> Replica {
   Replica { name, disk, batch_size }
@@ -181,6 +183,20 @@ pub fn Replica.write(edit self, cargo: Str) {
   @add(:cargo(cargo))
 }
 
+// Adds a copy of stranded cargo in the same way, unless the log has one with that origin.
+pub fn Replica.restore(edit self, cargo: Cargo) {
+  if @role is not :leader(_) { fail Refusal.not_leader }
+  if @copy_number(cargo.origin) is some(number) { fail Refusal.already_has(@name, number) }
+  @add(:copy_of(cargo))
+}
+
+// The number of the entry that's this leader's copy of the cargo, committed or not.
+pub fn Replica.copy_number(self, origin: Origin) -> Size? {
+  require @role is :leader(_)
+
+  @copies.get(origin)
+}
+
 // Starts to move the cluster to these voters, by way of a joint membership.
 pub fn Replica.change_voters(edit self, voters: [Name]) {
   require not voters.is_empty()
@@ -256,6 +272,7 @@ fn Replica.count_vote(edit self, name: Name, edit outbox: List<Mail>) {
   if not @disk.log.membership().is_quorum(voters) { return }
 
   @role = :leader(Map())
+  @copies = find_copies(@disk.log.entries)
   @add(:elected(@name))
   @heartbeat(edit outbox)
 }
@@ -309,6 +326,7 @@ fn Replica.store(edit self, at: Size, entry: Entry) {
 fn Replica.add(edit self, take record: Record) {
   proved require @role is :leader(_)
 
+  if record is :copy_of(cargo) { @copies[cargo.origin] = @disk.log.size() + 1 }
   @disk.log.push(Entry { term: @disk.term, record })
 }
 

@@ -1,4 +1,4 @@
-import ./samples { cargo, disk_of_five }
+import ./samples { cargo, copy_of, disk_of_five, stranded_as }
 
 // Delivers one message, and returns what the replica sends because of it.
 fn Replica.hear(edit self, from: Name, term: Term, message: Message) -> List<Message> {
@@ -71,7 +71,28 @@ test "only a leader takes a write" {
   var replica = elected(disk_of_five(0, 1, []))
   _ = replica.hear("b", 2, :declined(1))
   expect replica.write("tea") fails :not_leader
+  expect replica.restore(stranded_as(7, "tea")) fails :not_leader
   expect replica.change_voters(["a"]) fails :not_leader
+}
+
+test "a leader takes one copy of each origin, counting those that it inherited" {
+  var leader = elected(disk_of_five(1, 1, [copy_of(1, stranded_as(7, "tea"))]))
+  leader.restore(stranded_as(8, "tea"))
+  expect leader.restore(stranded_as(7, "tea")) fails :already_has("a", 2)
+  expect leader.restore(stranded_as(8, "rum")) fails :already_has("a", 4)
+  expect leader.disk.log.entries[3..] == [copy_of(2, stranded_as(8, "tea"))]
+}
+
+test "a leader whose copy was overwritten takes another when it leads again" {
+  var replica = elected(disk_of_five(0, 1, [])), outbox = List<Mail>()
+  replica.restore(stranded_as(7, "tea"))
+  _ = replica.hear("b", 2, :append(Tip { term: 1, size: 2 }, [cargo(2, "salt")], 1))
+
+  replica.start_poll(edit outbox)
+  for voter in ["b", "c"] { _ = replica.hear(voter, 2, :would_vote) }
+  for voter in ["b", "c"] { _ = replica.hear(voter, 3, :vote) }
+  replica.restore(stranded_as(7, "tea"))
+  expect replica.copy_number(stranded_as(7, "tea").origin) == 5
 }
 
 test "a change needs both majorities, and a leader that it removes steps down at the end" {

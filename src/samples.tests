@@ -1,9 +1,16 @@
 // Short ways to write logs and disks in tests.
-import ./log { Entry, Log, Name, Term }
+import ./log { Cargo, Entry, Log, Name, Origin, Term }
 import ./plan { Report }
 import ./raft { Disk }
 
 pub fn cargo(term: Term, text: Str) -> Entry { Entry { term, record: :cargo(text) } }
+
+// Cargo that was stranded as this entry of cluster 0, in term 1.
+pub fn stranded_as(number: Size, text: Str) -> Cargo {
+  Cargo { origin: Origin { cluster: 0, number, term: 1 }, text }
+}
+
+pub fn copy_of(term: Term, original: Cargo) -> Entry { Entry { term, record: :copy_of(original) } }
 
 pub fn voters(term: Term, names: List<Name>) -> Entry {
   Entry { term, record: :members(:stable(names)) }

@@ -1,5 +1,5 @@
 // One server: a Raft replica, behind the rules that move it from a broken cluster to a new one.
-import ./log { Name }
+import ./log { Cargo, Name }
 import ./network { Packet }
 import ./plan { ClusterId, Plan, Report }
 import ./raft { BatchSize, Disk, Mail, Refusal, Replica }
@@ -194,6 +194,11 @@ pub fn Server.start_poll(edit self, edit outbox: Outbox) {
 pub fn Server.write(edit self, cargo: Str) {
   if @standing is not :active { fail Refusal.not_leader }
   @replica.write(cargo)
+}
+
+pub fn Server.restore(edit self, cargo: Cargo) {
+  if @standing is not :active { fail Refusal.not_leader }
+  @replica.restore(cargo)
 }
 
 pub fn Server.change_voters(edit self, voters: [Name]) {

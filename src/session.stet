@@ -27,6 +27,8 @@ pub fn Session.run(edit self, command: Command) -> Text {
         Obstacle(reason) => refused(wording.obstacle(reason))
         NotProposed(asked) => refused("plan {asked.id} isn't waiting for approval")
         raft.Refusal(:already_changing) => refused("a membership change is still under way")
+        raft.Refusal(:already_has(leader, number)) =>
+          refused("{leader} already has it as entry {number}")
         raft.Refusal(:not_leader) => panic("requests only go to a leader")
       }
     }

@@ -1,7 +1,7 @@
 // Puts the simulation's values into words.
 import unicode
 import ./coordinator { Notice }
-import ./log { Entry, Membership, Name, Record }
+import ./log { Entry, Membership, Name, Origin, Record }
 import ./plan { NoPlan }
 import ./raft { Disk, Role }
 import ./server { Server }
@@ -47,9 +47,14 @@ pub fn membership(members: Membership) -> Text {
   }
 }
 
+pub fn origin(place: Origin) -> Text {
+  "cluster {place.cluster} entry {place.number} term {place.term}"
+}
+
 pub fn record(content: Record) -> Text {
   match content {
     :cargo(text) => text
+    :copy_of(cargo) => "{cargo.text} (from {origin(cargo.origin)})"
     :members(members) => "(voters: {membership(members)})"
     :elected(leader) => "({leader} was elected)"
   }

@@ -1,4 +1,8 @@
-import ./samples { cargo, disk_of_five }
+import ./samples { cargo, disk_of_five, stranded_as }
+
+test "a copy is shown with its origin" {
+  expect record(:copy_of(stranded_as(3, "tea"))) == "tea (from cluster 0 entry 3 term 1)"
+}
 
 test "one long line of cargo doesn't pad out every other line of the log" {
   entries = [cargo(1, "x".repeat(10_000))] + List.filled(100, cargo(1, "tea"))

@@ -2,7 +2,7 @@
 // was ever sent may arrive at any time, any number of times or never. The command doesn't run this.
 // It's here so that the claims below, which are about all the nodes together, hold of every run.
 import ../coordinator { Coordinator, newest_cluster, takes_in }
-import ../log { Name }
+import ../log { Cargo, Name }
 import ../network { Packet }
 import ../plan { ClusterId, Plan, Report }
 import ../raft { BatchSize, Disk }
@@ -197,7 +197,13 @@ pub fn Fleet.new(names: [Name], batch_size: BatchSize) -> Fleet {
 }
 
 // All that can happen to a server, apart from a packet's arrival.
-pub type Prompt = tick(is_eager: Bool) | poll | write(Text) | change_voters(List<Name>) | crash
+pub type Prompt =
+  | tick(is_eager: Bool)
+  | poll
+  | write(Text)
+  | restore(Cargo)
+  | change_voters(List<Name>)
+  | crash
 
 // All that can happen to the coordinator, apart from that and an approval.
 pub type Cue = tick | survey | cancel | crash
@@ -210,6 +216,7 @@ pub fn Fleet.prompt(edit self, name: Name, prompt: Prompt) {
     :tick(is_eager) => server.tick(is_eager, edit outbox)
     :poll => server.start_poll(edit outbox)
     :write(cargo) => server.write(cargo) catch _ {}
+    :restore(cargo) => server.restore(cargo) catch _ {}
     :change_voters(voters) => server.change_voters(voters) catch _ {}
     :crash => server.restart()
   }
