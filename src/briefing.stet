@@ -1,9 +1,11 @@
-// What the operator reads: a plan before approving it, and the loss report afterward.
+// What the operator reads: a plan before approving it, and afterward the loss report and what has
+// been restored.
 import ./coordinator { Coordinator }
 import ./log { Name }
 import ./loss { Fate, Finding }
 import ./plan { ClusterId, Plan }
-import ./raft { Disk }
+import ./raft { Disk, Replica }
+import ./stranded { Item, Status }
 import ./wording
 
 pub fn describe(proposed: Plan, coordinator: Coordinator) -> Text {
@@ -87,4 +89,32 @@ fn verdict(fate: Fate) -> Text {
     :never_committed => "was never committed"
     :unknown => "may have been committed"
   }
+}
+
+pub fn stranded_listing(items: [Item], leader: Replica) -> Text {
+  rows = items.map(item => item_cells(item, stranded.status(leader, item.cargo.origin)))
+  wording.columns(rows) + totals(items, leader)
+}
+
+fn item_cells(item: Item, status: Status) -> List<Text> {
+  origin = item.cargo.origin
+  [
+    "cluster {origin.cluster}",
+    "entry {origin.number}",
+    "term {origin.term}",
+    item.cargo.text,
+    verdict(item.fate),
+    match status {
+      :restored(number) => "restored as entry {number}"
+      :waiting(number) => "waiting as entry {number}"
+      :not_restored => "not restored"
+    },
+  ]
+}
+
+pub fn totals(items: [Item], leader: Replica) -> Text {
+  statuses = items.map(item => stranded.status(leader, item.cargo.origin))
+  restored = statuses.count(status => status is :restored(_))
+  waiting = statuses.count(status => status is :waiting(_))
+  "  Restored: {restored}. Waiting: {waiting}. Not restored: {items.size - restored - waiting}.\n"
 }

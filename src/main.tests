@@ -273,6 +273,54 @@ test "old members get no plan, even if the whole new cluster is lost" with scena
   ])
 }
 
+const none_stranded = "  Restored: 0. Waiting: 0. Not restored: 0."
+
+// Only a, b and c have the tea, and they haven't heard that d and e have replaced their cluster.
+const split = "servers a b c d e; wait; isolate a b c; at a write tea; wait; plan; approve 1"
+
+test "stranded cargo is listed by origin, without elections or voter changes" with scenarios {
+  rivals = "isolate a; at a write rum; at a write rum; wait; crash a; heal; isolate b c d"
+  later = "wait; at b write tea; at b voters b c d; wait"
+  expect_ending(
+    "servers a b c d e; wait; {rivals}; {later}; plan; approve 1; wait; restart a; heal; wait; at e stranded",
+    """
+      > at e stranded
+        cluster 0  entry 3  term 1  rum  was never committed  not restored
+        cluster 0  entry 4  term 1  rum  was never committed  not restored
+        cluster 0  entry 4  term 2  tea  was committed        not restored
+        Restored: 0. Waiting: 0. Not restored: 3.
+      """,
+  )
+}
+
+test "a plan that's only on offer strands nothing" with scenarios {
+  planned = "servers a b c d e; wait; isolate e; at a write tea; wait; crash a b c; heal; plan"
+  expect_story("{planned}; crash d; plan; restart a b c; wait; at e stranded", [
+    "tea  was committed  on d (as of plan 1)",
+    "> at e stranded\n{none_stranded}",
+  ])
+}
+
+test "a request about stranded cargo gets the first refusal that applies" with scenarios {
+  request = "stranded"
+  expect_story(
+    "{split}; at d {request}; wait; at a {request}; crash a; at b {request}; at a {request}; crash coordinator; at a {request}",
+    [
+      "Refused: d can't reach a leader.",
+      "Refused: a's cluster has been replaced.",
+      "Refused: b's cluster has been replaced.",
+      "Refused: a is down.",
+      "Refused: coordinator is down.",
+    ],
+  )
+
+  // A survivor is in the old cluster until it joins.
+  expect_ending(
+    "{split}; wait until decided; at d {request}",
+    "Refused: d's cluster has been replaced.",
+  )
+}
+
 test "a mistake stops the script, and says where" with scenarios {
   with_tool(() => {
     expect run_command("", input: "# Hello\nservers a b\ncrash z\nstatus\n") == CommandResult {

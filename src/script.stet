@@ -9,6 +9,7 @@ pub type Command =
   | servers(List<Name>)
   | write(via: Name, cargo: Text)
   | change_voters(via: Name, voters: List<Name>)
+  | list_stranded(via: Name)
   | wait(ticks: Int)
   | wait_until_decided
   | plan
@@ -33,6 +34,7 @@ pub fn parse(line: Str) -> Command? {
     ["servers", ..] => :servers(parse_servers(words[1..]))
     ["at", via, "write", _, ..] => :write(parse_name(via), after_words(line, 3))
     ["at", via, "voters", ..] => :change_voters(parse_name(via), parse_servers(words[3..]))
+    ["at", via, "stranded"] => :list_stranded(parse_name(via))
     ["wait"] => :wait(default_wait_ticks)
     ["wait", ticks] => :wait(parse_number(ticks))
     ["wait", "until", "decided"] => :wait_until_decided

@@ -4,6 +4,7 @@ import ./coordinator { NotProposed }
 import ./log { Name }
 import ./raft
 import ./script { Command, Mistake }
+import ./stranded
 import ./wire { coordinator_name }
 import ./wording
 import ./world { Conditions, Obstacle, World }
@@ -58,6 +59,10 @@ fn obey(edit scene: World, command: Command) -> Text {
 
       leader = scene.change_voters(via, voters)
       return "  {leader} starts the change.\n"
+    }
+    :list_stranded(via) => {
+      leader = scene.server(scene.current_leader_via(known(scene, via))).replica
+      return briefing.stranded_listing(stranded.list(scene.coordinator), leader)
     }
     :wait(ticks) => for _ in 0..ticks { scene.tick() }
     :wait_until_decided => return wait_until_decided(edit scene)

@@ -156,6 +156,7 @@ fn no_plan(reason: NoPlan) -> Text {
 pub fn obstacle(reason: Obstacle) -> Text {
   match reason {
     :down(name) => "{name} is down"
+    :replaced(name) => "{name}'s cluster has been replaced"
     :no_leader(name) => "{name} can't reach a leader"
   }
 }

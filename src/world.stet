@@ -25,7 +25,7 @@ pub type Event =
   | notice(Notice)
 
 // Why a request didn't get to whoever could act on it.
-pub type Obstacle = down(Name) | no_leader(Name)
+pub type Obstacle = down(Name) | replaced(Name) | no_leader(Name)
 
 pub type World {
   pub readonly now: Int = 0,
@@ -210,6 +210,14 @@ pub fn World.change_voters(edit self, via: Name, voters: [Name]) -> Name {
 
 pub fn World.reach_coordinator(self) {
   if @down.has(coordinator_name) { fail Obstacle.down(coordinator_name) }
+}
+
+// The leader to ask about stranded cargo. Only the current cluster's will do.
+pub fn World.current_leader_via(self, name: Name) -> Name {
+  @reach_coordinator()
+  if @down.has(name) { fail Obstacle.down(name) }
+  if @server(name).cluster != @coordinator.cluster() { fail Obstacle.replaced(name) }
+  @leader_via(name)
 }
 
 pub fn World.start_survey(edit self) {
