@@ -4,6 +4,7 @@ import server/scenarios { CommandResult, run_command }
 const examples = embed "../examples/"
 const transcripts = embed "../test/expected/"
 const between_plans = embed "../test/between-plans/"
+const restoring = embed "../test/restoring/"
 
 fn with_tool(scene: fn()) { scenarios.run(main, autostart: false, files: [], scene) }
 
@@ -26,6 +27,14 @@ fn expect_story(commands: Str, pieces: [Str], options: Str = "") {
       expect rest.contains(piece)
       rest = rest.cut_text(piece).1 else ""
     }
+  })
+}
+
+// Expects that a transcript's own commands print just that transcript.
+fn expect_transcript(transcript: Str) {
+  commands = transcript.lines().filter_map(line => line.strip_prefix("> ")).join("\n")
+  with_tool(() => {
+    expect run_command("", input: commands) == CommandResult { stdout: transcript }
   })
 }
 
@@ -245,11 +254,7 @@ test "the cargo of a survivor that's lost between two plans is listed, before ap
 
 test "each transcript of a recovery with several plans is what its own commands print"
     with scenarios {
-  transcript = between_plans[each(0..between_plans.size)].1.utf8_lossy()
-  commands = transcript.lines().filter_map(line => line.strip_prefix("> ")).join("\n")
-  with_tool(() => {
-    expect run_command("", input: commands) == CommandResult { stdout: transcript }
-  })
+  expect_transcript(between_plans[each(0..between_plans.size)].1.utf8_lossy())
 }
 
 test "a survey that finds no plan neither adds a report nor replaces one" with scenarios {
@@ -302,7 +307,7 @@ test "a plan that's only on offer strands nothing" with scenarios {
 }
 
 test "a request about stranded cargo gets the first refusal that applies" with scenarios {
-  request = "stranded"
+  request = each("stranded", "restore")
   expect_story(
     "{split}; at d {request}; wait; at a {request}; crash a; at b {request}; at a {request}; crash coordinator; at a {request}",
     [
@@ -319,6 +324,34 @@ test "a request about stranded cargo gets the first refusal that applies" with s
     "{split}; wait until decided; at d {request}",
     "Refused: d's cluster has been replaced.",
   )
+}
+
+test "each transcript of a restore is what its own commands print" with scenarios {
+  expect_transcript(restoring[each(0..restoring.size)].1.utf8_lossy())
+}
+
+const tea_stranded = "{split}; wait 200; heal; wait"
+
+test "a plan shows a copy, and is refused after a restore only if that took one" with scenarios {
+  expect_story("{tea_stranded}; crash e; plan; at d restore; approve 2; wait", [
+    "plan 2 is refused: d has changed since it was drawn up",
+  ])
+  expect_story(
+    "{tea_stranded}; crash e; at d restore; plan; at d restore; at d stranded; approve 2; wait; at d restore",
+    [
+      "entry 5  term 3  tea (from cluster 0 entry 3 term 1)  may have been committed  on d",
+      "plan 2 is applied",
+      "> at d restore\n  Restored: 1. Waiting: 0. Not restored: 0.",
+    ],
+  )
+}
+
+test "cargo that only the coordinator holds is restored, and so is a copy" with scenarios {
+  blank = "at d write rum; at d restore; crash e; plan; approve 2; wait; at d voters d f; crash d"
+  expect_story("{tea_stranded}; {blank}; plan; approve 3; wait; report; at f restore", [
+    "was committed  on coordinator",
+    "f takes cluster 0 entry 3 term 1 as entry 3.\n  f takes cluster 2 entry 5 term 3 as entry 4.",
+  ])
 }
 
 test "a mistake stops the script, and says where" with scenarios {

@@ -10,6 +10,7 @@ pub type Command =
   | write(via: Name, cargo: Text)
   | change_voters(via: Name, voters: List<Name>)
   | list_stranded(via: Name)
+  | restore_committed(via: Name)
   | wait(ticks: Int)
   | wait_until_decided
   | plan
@@ -35,6 +36,7 @@ pub fn parse(line: Str) -> Command? {
     ["at", via, "write", _, ..] => :write(parse_name(via), after_words(line, 3))
     ["at", via, "voters", ..] => :change_voters(parse_name(via), parse_servers(words[3..]))
     ["at", via, "stranded"] => :list_stranded(parse_name(via))
+    ["at", via, "restore"] => :restore_committed(parse_name(via))
     ["wait"] => :wait(default_wait_ticks)
     ["wait", ticks] => :wait(parse_number(ticks))
     ["wait", "until", "decided"] => :wait_until_decided

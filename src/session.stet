@@ -1,7 +1,7 @@
 // Runs a script's commands on a world, and says what came of each.
 import ./briefing
 import ./coordinator { NotProposed }
-import ./log { Name }
+import ./log { Cargo, Name }
 import ./raft
 import ./script { Command, Mistake }
 import ./stranded
@@ -64,6 +64,7 @@ fn obey(edit scene: World, command: Command) -> Text {
       leader = scene.server(scene.current_leader_via(known(scene, via))).replica
       return briefing.stranded_listing(stranded.list(scene.coordinator), leader)
     }
+    :restore_committed(via) => return restore_committed(edit scene, known(scene, via))
     :wait(ticks) => for _ in 0..ticks { scene.tick() }
     :wait_until_decided => return wait_until_decided(edit scene)
     :plan => return draw_up(edit scene)
@@ -88,6 +89,23 @@ fn obey(edit scene: World, command: Command) -> Text {
 fn outsider(scene: World, leader: Name, voters: [Name]) -> Name? {
   cluster = scene.server(leader).cluster
   voters.first_where(name => scene.coordinator.roster.get(name) is some(home) and home != cluster)
+}
+
+fn restore_committed(edit scene: World, via: Name) -> Text {
+  leader = scene.current_leader_via(via)
+  items = stranded.list(scene.coordinator)
+  var text = ""
+  for item in items {
+    has_copy = scene.server(leader).replica.copy_number(item.cargo.origin) is not none
+    if item.fate is :committed and not has_copy { text.add(restore(edit scene, via, item.cargo)) }
+  }
+
+  text + briefing.totals(items, scene.server(leader).replica)
+}
+
+fn restore(edit scene: World, via: Name, cargo: Cargo) -> Text {
+  (leader, number) = scene.restore(via, cargo)
+  "  {leader} takes {wording.origin(cargo.origin)} as entry {number}.\n"
 }
 
 fn draw_up(edit scene: World) -> Text {

@@ -29,3 +29,15 @@ test "at any moment of a recovery, just the real outsiders are refused as voters
     }
   }
 }
+
+test "later ticks are as if each copy had been a write" {
+  var restored = Session(Conditions { seed: each(1..=5), loss: each(0, 10) })
+  _ = restored.play("servers a b c d e; wait; isolate a b c; wait 300")
+  _ = restored.play("at a write tea; at a write rum; wait; plan; approve 1; wait; heal; wait 300")
+  var written = copy restored
+  _ = written.play("at d write tea; at d write rum")
+  expect restored.play("at d stranded; at d restore; at d restore").contains("Waiting: 2.")
+  for command in ["wait", "crash d; restart d; wait 300", "status"] {
+    expect restored.play(command) == written.play(command)
+  }
+}

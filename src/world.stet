@@ -2,7 +2,7 @@
 // It makes no decisions for the servers. The same seed and the same calls give the same run.
 import random
 import ./coordinator { Coordinator, Notice }
-import ./log { Name, Term }
+import ./log { Cargo, Name, Term }
 import ./network { Network, Percent }
 import ./plan { ClusterId }
 import ./raft { BatchSize, Disk }
@@ -218,6 +218,15 @@ pub fn World.current_leader_via(self, name: Name) -> Name {
   if @down.has(name) { fail Obstacle.down(name) }
   if @server(name).cluster != @coordinator.cluster() { fail Obstacle.replaced(name) }
   @leader_via(name)
+}
+
+// Hands that leader a copy of stranded cargo. Returns the leader, and the entry's number.
+pub fn World.restore(edit self, via: Name, cargo: Cargo) -> (Name, Size) {
+  claim @spares_other_clusters(old @servers, via)
+
+  leader = @current_leader_via(via)
+  @step(leader, (edit server, edit _outbox) => server.restore(cargo))
+  (leader, @server(leader).replica.disk.log.size())
 }
 
 pub fn World.start_survey(edit self) {
