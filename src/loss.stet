@@ -256,6 +256,27 @@ fn call_witnesses(recovery: Plan, coordinator: Coordinator) -> (List<Report>, Li
   (witnesses, unheard)
 }
 
+// The same witnesses' entries, borrowed, so that looking one up takes no longer in a long log.
+pub fn witnessed_logs(recovery: Plan, coordinator: Coordinator) -> List<[Entry]> {
+  var logs = List<[Entry]>()
+  for survivor in recovery.survivors { logs.push(survivor.disk.log.entries) }
+  for earlier in coordinator.applied {
+    if earlier.id == recovery.replaces() { logs.push(earlier.history) }
+  }
+
+  voters = recovery.voters()
+  for name, cluster in coordinator.roster {
+    if cluster != recovery.replaces() or voters.has(name) { continue }
+    if coordinator.returned.get(name) is some(report) {
+      logs.push(report.disk.log.entries)
+    } else if coordinator.reported_in(cluster, name) is some(dated) {
+      logs.push(dated.report.disk.log.entries)
+    }
+  }
+
+  logs
+}
+
 pub spec fn accounts_for(entries: [Entry], history: [Entry], stranded: [Finding]) -> Bool {
   every at, entry in entries {
     history.get(at) == entry

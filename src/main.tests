@@ -307,7 +307,7 @@ test "a plan that's only on offer strands nothing" with scenarios {
 }
 
 test "a request about stranded cargo gets the first refusal that applies" with scenarios {
-  request = each("stranded", "restore")
+  request = each("stranded", "restore", "restore cluster 0 entry 9 term 1")
   expect_story(
     "{split}; at d {request}; wait; at a {request}; crash a; at b {request}; at a {request}; crash coordinator; at a {request}",
     [
@@ -352,6 +352,53 @@ test "cargo that only the coordinator holds is restored, and so is a copy" with 
     "was committed  on coordinator",
     "f takes cluster 0 entry 3 term 1 as entry 3.\n  f takes cluster 2 entry 5 term 3 as entry 4.",
   ])
+}
+
+test "only the place of stranded cargo names it" with scenarios {
+  place = each(
+    "cluster 0 entry 0 term 0",
+    "cluster 0 entry 3 term 2",
+    "cluster 0 entry 9223372036854775807 term 1",
+    "cluster 1 entry 3 term 1",
+    "cluster 1 entry 5 term 3",  // This copy isn't stranded.
+    "cluster 7 entry 3 term 1",
+  )
+  expect_ending(
+    "{tea_stranded}; at d restore; at d restore {place}",
+    "Refused: {place} isn't stranded cargo.",
+  )
+}
+
+test "cargo that's no longer listed can't be named, until its copy is stranded" with scenarios {
+  reported = "servers a b c d e f g; wait; crash b c d e f g; at a write tea; plan; crash a; wait"
+  naming = "restore cluster 0 entry 3 term 1"
+  copied = "restart f g; plan; approve 2; wait 200; isolate a b c d e; crash f; at g {naming}"
+  overwritten = "restart b c d e; wait; restart a; wait; heal; wait; at g stranded; at g {naming}"
+  replaced = "crash g; wait; restart f; plan; approve 3; wait; restart g; wait; at f {naming}"
+  expect_story("{reported}; {copied}; {overwritten}; {replaced}; at f stranded", [
+    "g takes cluster 0 entry 3 term 1 as entry 5.",
+    "> at g stranded\n{none_stranded}",
+    "Refused: cluster 0 entry 3 term 1 isn't stranded cargo.",
+    "f takes cluster 0 entry 3 term 1 as entry 7.",
+    "cluster 0  entry 3  term 1  tea  was never committed  waiting as entry 7",
+  ])
+}
+
+test "a malformed restore or an unknown server is a mistake, before any refusal" with scenarios {
+  request = each("stranded", "restore", "restore cluster 0 entry 3 term 1")
+  with_tool(() => {
+    expect run_command("", input: "servers a\ncrash coordinator\nat z {request}").stderr
+      == "salvage: line 3: there's no server named z\n"
+    expect run_command(
+      "",
+      input: "servers a b c\nat a stranded\nat a restore cluster 0 entry 3\nwait\n",
+    )
+      == CommandResult {
+        exit_code: 1,
+        stdout: "> servers a b c\n> at a stranded\n  Refused: a can't reach a leader.\n",
+        stderr: "salvage: line 3: can't understand 'at a restore cluster 0 entry 3'\n",
+      }
+  })
 }
 
 test "a mistake stops the script, and says where" with scenarios {

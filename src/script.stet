@@ -1,5 +1,5 @@
 // Reads the lines of a script. README.md lists the commands.
-import ./log { Name }
+import ./log { Name, Origin }
 import ./plan { ClusterId }
 import ./wire { coordinator_name }
 
@@ -11,6 +11,7 @@ pub type Command =
   | change_voters(via: Name, voters: List<Name>)
   | list_stranded(via: Name)
   | restore_committed(via: Name)
+  | restore_named(via: Name, place: Origin)
   | wait(ticks: Int)
   | wait_until_decided
   | plan
@@ -37,6 +38,8 @@ pub fn parse(line: Str) -> Command? {
     ["at", via, "voters", ..] => :change_voters(parse_name(via), parse_servers(words[3..]))
     ["at", via, "stranded"] => :list_stranded(parse_name(via))
     ["at", via, "restore"] => :restore_committed(parse_name(via))
+    ["at", via, "restore", "cluster", cluster, "entry", number, "term", term] =>
+      :restore_named(parse_name(via), parse_place(cluster, number, term))
     ["wait"] => :wait(default_wait_ticks)
     ["wait", ticks] => :wait(parse_number(ticks))
     ["wait", "until", "decided"] => :wait_until_decided
@@ -64,6 +67,10 @@ fn after_words(line: Str, count: Size) -> Text {
 fn parse_number(word: Str) -> Int {
   word.parse_digits(10)
     else fail Mistake { message: "'{word}' isn't a whole number, or is too large" }
+}
+
+fn parse_place(cluster: Str, number: Str, term: Str) -> Origin {
+  Origin { cluster: parse_number(cluster), number: parse_number(number), term: parse_number(term) }
 }
 
 fn parse_name(word: Str) -> Name {

@@ -19,5 +19,13 @@ test mistake_in {
   "approve"                   => "can't understand 'approve'"
   "crash a, b"                => "'a,' isn't a name: use letters, digits, - and _"
   "at a write"                => "can't understand 'at a write'"
+  "at a stranded now"         => "can't understand 'at a stranded now'"
   "heal a"                    => "can't understand 'heal a'"
+}
+
+test "cargo is named by all three of its numbers" {
+  expect parse("at a restore cluster 0 entry 5 term 1")
+    == :restore_named("a", Origin { cluster: 0, number: 5, term: 1 })
+  expect mistake_in("at a restore cluster 0 term 1 entry 5").starts_with("can't understand")
+  expect mistake_in("at a restore cluster 0 entry -5 term 1").starts_with("'-5' isn't a whole")
 }

@@ -1,7 +1,7 @@
 // Runs a script's commands on a world, and says what came of each.
 import ./briefing
 import ./coordinator { NotProposed }
-import ./log { Cargo, Name }
+import ./log { Cargo, Name, Origin }
 import ./raft
 import ./script { Command, Mistake }
 import ./stranded
@@ -65,6 +65,7 @@ fn obey(edit scene: World, command: Command) -> Text {
       return briefing.stranded_listing(stranded.list(scene.coordinator), leader)
     }
     :restore_committed(via) => return restore_committed(edit scene, known(scene, via))
+    :restore_named(via, place) => return restore_named(edit scene, known(scene, via), place)
     :wait(ticks) => for _ in 0..ticks { scene.tick() }
     :wait_until_decided => return wait_until_decided(edit scene)
     :plan => return draw_up(edit scene)
@@ -101,6 +102,13 @@ fn restore_committed(edit scene: World, via: Name) -> Text {
   }
 
   text + briefing.totals(items, scene.server(leader).replica)
+}
+
+fn restore_named(edit scene: World, via: Name, place: Origin) -> Text {
+  _ = scene.current_leader_via(via)  // Its refusals come first.
+  cargo = stranded.find(place, scene.coordinator)
+    else return refused("{wording.origin(place)} isn't stranded cargo")
+  restore(edit scene, via, cargo)
 }
 
 fn restore(edit scene: World, via: Name, cargo: Cargo) -> Text {

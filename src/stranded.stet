@@ -2,7 +2,7 @@
 import ./coordinator { Coordinator }
 import ./log { Cargo, Entry, Origin }
 import ./loss { Fate }
-import ./plan { ClusterId }
+import ./plan { ClusterId, Plan }
 import ./raft { Replica }
 
 // The fate is the strongest among the stranded original and the stranded copies.
@@ -22,6 +22,49 @@ pub fn list(coordinator: Coordinator) -> List<Item> {
   }
 
   items.values().sorted_by(item => item.cargo.origin)
+}
+
+// Returns the stranded cargo that has this origin, or has a stranded copy in this place. It doesn't
+// use `list`, since an operator may have to name every entry of a long log in turn.
+pub fn find(place: Origin, coordinator: Coordinator) -> Cargo? {
+  for recovery in coordinator.applied {
+    if recovery.replaces() == place.cluster
+        and find_in_place(place, recovery, coordinator) is some(cargo) {
+      return cargo
+    }
+  }
+
+  // A copy may be stranded when its original no longer is, if only an earlier report had that.
+  for recovery in coordinator.applied {
+    if recovery.replaces() > place.cluster
+        and find_copy(place, recovery, coordinator) is some(cargo) {
+      return cargo
+    }
+  }
+
+  none
+}
+
+fn find_in_place(place: Origin, recovery: Plan, coordinator: Coordinator) -> Cargo? {
+  at = place.number - 1
+  for entries in loss.witnessed_logs(recovery, coordinator) {
+    entry = entries.get(at) else continue
+    if entry.term != place.term or recovery.history.get(at) == entry { continue }
+    if cargo_in(recovery.replaces(), place.number, entry) is some(cargo) { return cargo }
+  }
+
+  none
+}
+
+fn find_copy(origin: Origin, recovery: Plan, coordinator: Coordinator) -> Cargo? {
+  for entries in loss.witnessed_logs(recovery, coordinator) {
+    for at, entry in entries {
+      :copy_of(cargo) = entry.record else continue
+      if cargo.origin == origin and recovery.history.get(at) != entry { return cargo }
+    }
+  }
+
+  none
 }
 
 // The cargo in an entry that's stranded in this place. Elections and voter changes have none.

@@ -21,6 +21,17 @@ grep -q 'Known committed, and kept: entries 1 to 50002\.' out
 } | "$PROGRAM" > out
 [ "$(grep -c 'tea .* was committed  on d (as of plan 1)$' out)" = 50000 ]
 
+# 200,000 entries are stranded. Half of them are restored by name, and then the rest at once.
+{
+  printf 'servers a b c d e\nwait\nisolate a b c\n'
+  seq -f 'at a write crate %.0f' 200000
+  printf 'wait 8000\nplan\napprove 1\nwait 200\nheal\nwait\n'
+  seq -f 'at d restore cluster 0 entry %.0f term 1' 3 2 200002
+  printf 'at d restore\nwait 8000\nat d restore\nat d stranded\n'
+} | "$PROGRAM" > out
+[ "$(grep -c 'takes cluster 0' out)" = 200000 ]
+[ "$(grep -c 'crate .* was committed  restored as entry' out)" = 200000 ]
+
 # 51 of 101 servers are lost, and come back.
 lost=$(seq -s ' ' -f 's%.0f' 51)
 "$PROGRAM" > out <<SCRIPT
