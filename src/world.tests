@@ -1,8 +1,9 @@
 // Runs whole clusters through generated faults, while an auditor who sees every disk checks the
 // rules in NOTES.md after each tick.
-import ./log { Entry }
+import ./log { Entry, Origin }
 import ./loss
 import ./plan { Plan, Report }
+import ./stranded
 
 const first_names: List<Name> = ["a", "b", "c", "d", "e", "f", "g", "h", "i"]
 
@@ -27,6 +28,7 @@ type Audit {
   stranded_fates: Set<loss.Fate> = Set(),
   dated_fates: Set<loss.Fate> = Set(),  // of the stranded entries that only earlier reports have
   writes: Int = 0,
+  restores: Map<Origin, Int> = Map(),  // how often a leader took a copy of each cargo
 }
 
 fn Audit.new(size: ClusterSize, seed: Int, drops: Percent) -> Audit {
@@ -459,6 +461,141 @@ test "those losses strand entries of every fate that only an earlier report has"
   audits = List.filled_by(100, seed => lose_survivors_between_plans(7, seed, 10))
   for fate in loss.Fate.all { expect audits.any(audit => audit.dated_fates.has(fate)) }
   expect audits.any(audit => audit.books.size > 2)
+}
+
+// One line of a loss report that lists cargo or a copy as stranded.
+data Sighting { place: Origin, cargo: Cargo, fate: loss.Fate }
+
+fn Audit.sightings(self) -> List<Sighting> {
+  var seen = List<Sighting>()
+  for past in @world.coordinator.applied {
+    for found in loss.assess(past, @world.coordinator).stranded {
+      place = Origin { cluster: past.replaces(), number: found.number, term: found.entry.term }
+      cargo = match found.entry.record {
+        :cargo(text) => Cargo { origin: place, text }
+        :copy_of(original) => original
+        else => continue
+      }
+
+      seen.push(Sighting { place, cargo, fate: found.fate })
+    }
+  }
+
+  seen
+}
+
+// Expects that just the loss reports' cargo is listed, and that nothing else can be named.
+fn Audit.expect_reported_cargo(self) {
+  office = @world.coordinator
+  seen = @sightings()
+  items = stranded.list(office)
+  origins = Set.of(seen.map(line => line.cargo.origin)).keys()
+  expect items.map(item => item.cargo.origin)
+    == origins.sorted_by(origin => (origin.cluster, origin.number, origin.term))
+
+  strongest_first: List<loss.Fate> = [:committed, :unknown, :never_committed]
+  for item in items {
+    lines = seen.filter(line => line.cargo.origin == item.cargo.origin)
+    expect item.fate == strongest_first.first_where(fate => lines.any(line => line.fate == fate))
+    expect stranded.find(item.cargo.origin, office) == item.cargo
+    for line in lines {
+      expect line.cargo == item.cargo and stranded.find(line.place, office) == item.cargo
+    }
+  }
+
+  for _, server in @world.servers {
+    for at, entry in server.replica.disk.log.entries {
+      for cluster in @books.keys() {
+        place = Origin { cluster, number: at + 1, term: entry.term }
+        expect (stranded.find(place, office) is not none)
+          == seen.any(line => line.place == place or line.cargo.origin == place)
+      }
+    }
+  }
+}
+
+// Each write has a text of its own, so this would see a shipment that's entered twice even if its
+// origins were muddled.
+fn Audit.expect_each_shipment_once(self) {
+  for _, server in @world.servers {
+    var texts = List<Text>()
+    for entry in server.replica.disk.log.entries {
+      if entry.record is :cargo(text) { texts.push(text) }
+      if entry.record is :copy_of(cargo) { texts.push(cargo.text) }
+    }
+
+    expect Set.of(texts).size == texts.size
+  }
+}
+
+// Asks every server, of any cluster, to restore some of the stranded cargo.
+fn Audit.restore_some(edit self, edit rng: random.Rng) {
+  ledger = copy @books.values().last()?.ledger else panic("there's always a cluster")
+  for item in stranded.list(@world.coordinator) {
+    for via in @world.servers.keys() {
+      leader = @world.current_leader_via(via) catch _ { continue }
+      expect @world.server(leader).cluster == @books.keys().last()
+      status = stranded.status(@world.server(leader).replica, item.cargo.origin)
+      if status is :restored(number) { expect ledger[number - 1].record == :copy_of(item.cargo) }
+      if status is :restored(number) | :waiting(number) {
+        expect @world.restore(via, item.cargo) fails raft.Refusal.already_has(leader, number)
+      } else if rng.chance(0.2) {
+        _ = @world.restore(via, item.cargo)
+        @restores.increment(item.cargo.origin)
+      }
+    }
+  }
+
+  @expect_each_shipment_once()
+}
+
+// Time after time, cuts off a majority that goes on taking cargo and copies, and replaces it.
+fn restore_between_floods(size: ClusterSize, seed: Int, drops: Percent) -> Audit {
+  var audit = Audit(size, seed, drops), rng = random.new(seed)
+  for _ in 0..4 {
+    audit.mend()
+    audit.wait(80)
+    for _ in 0..rng.below(12) {
+      audit.stir(edit rng, [])
+      audit.restore_some(edit rng)
+    }
+
+    members = audit.books.values().last()?.members.keys() else panic("there's always a cluster")
+    audit.world.isolate(rng.sample(members, (members.size + 1) / 2))
+    for name in members {
+      _ = audit.write(name)
+      audit.restore_some(edit rng)
+      audit.wait(rng.below(30))
+    }
+
+    audit.survey()
+    if rng.chance(0.3) { audit.restore_some(edit rng) }
+    audit.approve()
+    audit.wait(rng.below(40))
+    audit.expect_reported_cargo()
+  }
+
+  audit.expect_settled()
+  audit.expect_honest_reports()
+  audit.expect_reported_cargo()
+  audit.restore_some(edit rng)
+  audit
+}
+
+test "through floods, retries and changes of leader, stranded cargo goes back only once" (
+  size: ClusterSize,
+  seed: Int,
+  drops: Drops,
+) {
+  _ = restore_between_floods(size, seed, drops)
+}
+
+test "those floods keep some copies, and strand others that are then restored again" {
+  audits = List.filled_by(60, seed => restore_between_floods(9, seed, 10))
+  plans = audits.flat_map(audit => audit.world.coordinator.applied)
+  expect plans.count(past => past.history.any(entry => entry.record is :copy_of(_))) > 5
+  expect audits.count(audit => audit.sightings().any(line => line.place != line.cargo.origin)) > 5
+  expect audits.count(audit => audit.restores.any((_, times) => times > 1)) > 5
 }
 
 test "a second recovery hides no loss, however little its one survivor had copied" {
