@@ -80,10 +80,41 @@ pub type Record =
 
 pub data Entry { term: Term, record: Record }
 
+pub spec fn Entry.is_copy_of(self, origin: Origin) -> Bool {
+  @record is :copy_of(cargo) and cargo.origin == origin
+}
+
+pub spec fn has_copy(entries: [Entry], origin: Origin) -> Bool {
+  any entry in entries { entry.is_copy_of(origin) }
+}
+
+// No two copies have one origin.
+pub spec fn copies_are_unique(entries: [Entry]) -> Bool {
+  every late in 0..entries.size {
+    every early in 0..late {
+      if entries[late].record is :copy_of(cargo) { not entries[early].is_copy_of(cargo.origin) }
+    }
+  }
+}
+
+// The map has the number of a copy for just those origins that have one.
+pub spec fn is_index_of(copies: Map<Origin, Size>, entries: [Entry]) -> Bool {
+  (every origin, number in copies {
+    0 < number <= entries.size and entries[number - 1].is_copy_of(origin)
+  })
+    and every entry in entries {
+      if entry.record is :copy_of(cargo) { copies.has(cargo.origin) }
+    }
+}
+
 // Returns the number of each copy among these entries, by its origin.
 pub fn find_copies(entries: [Entry]) -> Map<Origin, Size> {
+  claim is_index_of(result, entries)
+
   var copies = Map<Origin, Size>()
   for at, entry in entries {
+    invariant is_index_of(copies, entries[..at])
+
     if entry.record is :copy_of(cargo) { copies[cargo.origin] = at + 1 }
   }
 

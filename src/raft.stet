@@ -1,6 +1,8 @@
 // The everyday rules of one cluster: Raft's elections, replication and membership changes. Nothing
 // here knows about recovery, the network or the clock.
-import ./log { Cargo, Entry, Log, Name, Origin, Record, Term, Tip, find_copies }
+import ./log {
+  Cargo, Entry, Log, Name, Origin, Record, Term, Tip, find_copies, has_copy, is_index_of,
+}
 import ./safety/rules { Node, has_receipt, has_slice, has_vote, is_step, leads, may_commit, wins }
 
 const heartbeat_ticks = 5
@@ -81,6 +83,8 @@ pub type Replica {
       progress.matched == 0 or has_receipt(@inbox, @disk.term, name, progress.matched)
     }
   }
+  // A leader knows of every copy in its log, whoever took it.
+  claim if @role is :leader(_) { is_index_of(@copies, @disk.log.entries) }
   // What a server knows to be committed is never changed or forgotten.
   claim every method {
     @disk.committed_entries().starts_with((old @disk).committed_entries())
@@ -193,6 +197,10 @@ pub fn Replica.restore(edit self, cargo: Cargo) {
 // The number of the entry that's this leader's copy of the cargo, committed or not.
 pub fn Replica.copy_number(self, origin: Origin) -> Size? {
   require @role is :leader(_)
+  claim (result is not none) == has_copy(@disk.log.entries, origin)
+  claim if result is some(number) {
+    0 < number <= @disk.log.size() and @disk.log.entries[number - 1].is_copy_of(origin)
+  }
 
   @copies.get(origin)
 }
@@ -325,6 +333,7 @@ fn Replica.store(edit self, at: Size, entry: Entry) {
 
 fn Replica.add(edit self, take record: Record) {
   proved require @role is :leader(_)
+  proved require if record is :copy_of(cargo) { not has_copy(@disk.log.entries, cargo.origin) }
 
   if record is :copy_of(cargo) { @copies[cargo.origin] = @disk.log.size() + 1 }
   @disk.log.push(Entry { term: @disk.term, record })

@@ -1,6 +1,6 @@
 // One cluster's servers beside its history, and what has to be true of each server and each piece
 // of mail for that history to stay sound. Nothing here runs.
-import ../log { Entry, Name }
+import ../log { Entry, Name, copies_are_unique }
 import ../raft { Mail }
 import ./history { Commit, History, Reign, Vote, is_steady, terms_never_fall }
 import ./rules { Node, agree, has_slice, term_at }
@@ -12,6 +12,7 @@ pub spec fn Cluster.is_sound(self) -> Bool {
   opaque
   @history.is_sound()
     and terms_never_fall(@history.base)
+    and copies_are_unique(@history.base)
     and (every name, node in @nodes { node.name == name and fits(@history, node) })
     and (every mail in @history.mail { is_honest(@history, mail) and @nodes.has(mail.from) })
     and (every vote in @history.votes { @nodes.has(vote.voter) and @nodes.has(vote.candidate) })

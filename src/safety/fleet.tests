@@ -1,4 +1,5 @@
 // A fleet in which nothing could happen would keep every rule, so this takes one through a flood.
+import ../samples { stranded_as }
 
 // Lets time pass for these servers and the coordinator, and delivers what they send each other.
 fn Fleet.run(edit self, names: [Name], ticks: Int) {
@@ -37,6 +38,7 @@ test "a fleet commits, recovers, grows and shuts out an old member, whatever arr
   fleet.add_blank("f", "a", 8)
   fleet.prompt("a", :change_voters(["a", "b", "f"]))
   fleet.prompt("a", :write("rum"))
+  for name in ["a", "b", "a"] { fleet.prompt(name, :restore(stranded_as(9, "salt"))) }
   fleet.run(["a", "b", "c", "f"], 30)
 
   for at in 0..fleet.sent.size {
@@ -48,6 +50,8 @@ test "a fleet commits, recovers, grows and shuts out an old member, whatever arr
     expect fleet.servers.get(name)?.cluster == 1
       and fleet.knows(name, "tea")
       and fleet.knows(name, "rum")
+    entries = fleet.servers.get(name)?.replica.disk.committed_entries() else []
+    expect entries.count(entry => entry.record is :copy_of(_)) == 1
   }
 
   expect fleet.coordinator.returned.has("c") and not fleet.knows("c", "rum")

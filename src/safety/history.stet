@@ -1,6 +1,6 @@
 // All that has ever happened in one cluster, and why that never includes two commits that disagree.
 // This is Raft's own argument, with joint memberships. Nothing here runs.
-import ../log { Entry, Name, membership_at, quorums_overlap }
+import ../log { Entry, Name, copies_are_unique, membership_at, quorums_overlap }
 import ../raft { Mail }
 import ./rules { agree, reaches, term_at }
 
@@ -40,6 +40,7 @@ pub spec fn History.was_written(self, term: Int, log: [Entry], size: Int) -> Boo
 pub spec fn History.is_genuine(self, log: [Entry]) -> Bool {
   agree(log, @base, min(log.size, @base.size))
     and terms_never_fall(log)
+    and copies_are_unique(log)
     and every at in @base.size..log.size { @was_written(log[at].term, log, at + 1) }
 }
 

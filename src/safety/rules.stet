@@ -1,6 +1,6 @@
 // Raft's rules for one server, without its timers and its bookkeeping. raft.stet is proved to
 // follow them, and they're all that the proof of agreement knows about it.
-import ../log { Entry, Name, Tip, has_no_change_after, membership_at }
+import ../log { Entry, Name, Tip, has_copy, has_no_change_after, membership_at }
 import ../raft { Mail }
 
 // A server that's only polling counts as a follower.
@@ -147,11 +147,13 @@ pub spec fn may_commit(node: Node, size: Int, inbox: [Mail]) -> Bool {
 }
 
 // It adds only to the end of its log. It changes the membership only once the last change is
-// committed, and only to one that depends on the same voters.
+// committed, and only to one that depends on the same voters. It adds a copy only if it has none
+// with that origin.
 pub spec fn adds_entry(before: Node, after: Node) -> Bool {
   after.log.last() is some(entry)
     and after == Node { ..before, log: before.log + [entry] }
     and entry.term == before.term
+    and (if entry.record is :copy_of(cargo) { not has_copy(before.log, cargo.origin) })
     and if entry.record is :members(next) {
       has_no_change_after(before.log, before.committed)
         and next.depends_on(membership_at(before.log, before.log.size).target())

@@ -1,6 +1,6 @@
 // Any step that Raft's rules allow keeps a cluster sound, and so does a new server. Nothing here
 // runs.
-import ../log { Entry, Name }
+import ../log { Entry, Name, copies_are_unique }
 import ../network { Packet }
 import ../raft { Mail }
 import ../wire { Body }
@@ -13,7 +13,7 @@ import ./rules { Node, adds_entry, agree, follows, is_step, term_at, votes, wins
 pub spec fn found(base: [Entry]) -> Cluster {
   opaque
 
-  require base.size > 0, terms_never_fall(base)
+  require base.size > 0, terms_never_fall(base), copies_are_unique(base)
   claim result.is_sound() and result.history.base == base
   claim result.nodes.is_empty()
 

@@ -1,7 +1,7 @@
 // What holds of every fleet, however its run has gone. The claims on Fleet itself are the rest.
-import ../log { Name }
+import ../log { Name, copies_are_unique }
 import ../plan { are_consistent }
-import ./cluster { part_fits }
+import ./cluster { log_fits, part_fits }
 import ./fleet { Fleet }
 import ./replication { leader_respects_commits }
 import ./steps { nodes_agree }
@@ -67,4 +67,15 @@ pub proof fn old_members_are_never_heard(state: Fleet, name: Name) {
   prove every mail in state.servers[name].replica.inbox {
     state.servers.get(mail.from) is some(sender) and sender.cluster >= state.servers[name].cluster
   }
+}
+
+// Rule 10. No log ever holds two copies with one origin, whatever any server is asked to restore.
+pub proof fn nothing_is_restored_twice(state: Fleet, name: Name) {
+  require state.servers.has(name)
+  claim copies_are_unique(state.servers[name].replica.disk.log.entries)
+
+  // Each log starts as some leader's does, and each cluster is founded on a survivor's log.
+  is_tracked(state, name)
+  server = state.servers[name]
+  prove log_fits(state.clusters.by_id[server.cluster].history, server.replica.node())
 }

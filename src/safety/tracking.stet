@@ -1,5 +1,5 @@
 // Keeps a history for each cluster in step with the real servers. Nothing here runs.
-import ../log { Name }
+import ../log { Name, copies_are_unique }
 import ../network { Packet }
 import ../plan { ClusterId, Plan, Report }
 import ../raft { Disk }
@@ -222,6 +222,7 @@ pub spec fn Clusters.after_adding(self, earlier: Scene, later: Scene, server: Se
 pub proof fn confirmed_is_orderly(clusters: Clusters, scene: Scene, report: Report) {
   require clusters.tracks(scene), clusters.confirms(report)
   claim terms_never_fall(report.disk.log.entries)
+  claim copies_are_unique(report.disk.log.entries)
   claim term_at(report.disk.log.entries, report.disk.log.entries.size) <= report.disk.term
 }
 
@@ -253,12 +254,14 @@ pub spec fn Clusters.after_joining(
   base = server.replica.disk.log.entries
   prove every survivor in joined.survivors {
     terms_never_fall(survivor.disk.log.entries)
+      and copies_are_unique(survivor.disk.log.entries)
       and term_at(survivor.disk.log.entries, survivor.disk.log.entries.size) <= survivor.disk.term
   } by {
     confirmed_is_orderly(self, earlier, survivor)
   }
 
   prove terms_never_fall(base)
+  prove copies_are_unique(base)
   current = if @by_id.has(joined.id) { self } else { @with_cluster(joined.id, found(base)) }
   prove current.tracks_servers(earlier.servers)
   prove current.tracks_mail(earlier.sent)
