@@ -74,6 +74,11 @@ pub fn assess(recovery: Plan, coordinator: Coordinator) -> Losses {
     any witness in heard { holds(witness, found) }
   }
 
+  // All that a witness holds is kept or listed, so cargo that's found by name is in the report.
+  claim every witness in heard {
+    accounts_for(witness.disk.log.entries, recovery.history, result.stranded)
+  }
+
   // That nobody knows of a commit shows nothing while a server can still move on from its report.
   spec is_final = result.unheard.is_empty() and coordinator.has_applied(recovery.id)
   claim every found in result.uncertain { is_founded(found, heard, is_final) }
@@ -258,6 +263,11 @@ fn call_witnesses(recovery: Plan, coordinator: Coordinator) -> (List<Report>, Li
 
 // The same witnesses' entries, borrowed, so that looking one up takes no longer in a long log.
 pub fn witnessed_logs(recovery: Plan, coordinator: Coordinator) -> List<[Entry]> {
+  spec heard = witnesses_of(recovery, coordinator)
+  claim every entries in result {
+    any witness in heard { witness.disk.log.entries == entries }
+  }
+
   var logs = List<[Entry]>()
   for survivor in recovery.survivors { logs.push(survivor.disk.log.entries) }
   for earlier in coordinator.applied {

@@ -8,12 +8,17 @@ import printf
 import system
 import ./coordinator
 import ./network { Percent }
+import ./raft
 import ./script { Mistake }
 import ./session { Session }
-import ./world { Conditions }
+import ./world { Conditions, World }
 
 // Only a script's command can approve a plan.
 claim never uses coordinator.Coordinator.approve except [Session.run]
+
+// Nor can anything else make a copy of stranded cargo.
+claim never uses raft.Replica.restore except [World.restore]
+claim never uses World.restore except [Session.run]
 
 // Simulates a cluster of cargo log servers, and its recovery after most of them are lost.
 data Options {

@@ -21,6 +21,15 @@ pub fn Session.run(edit self, command: Command) -> Text {
   // No plan is approved unless the operator's command names it.
   claim before coordinator.Coordinator.approve(_, id) { command == :approve(id) }
 
+  // Only stranded cargo is restored. Unless it was committed, the operator's command names it.
+  claim before World.restore(scene, _, cargo) {
+    stranded.is_stranded(cargo, scene.coordinator) and match command {
+      :restore_committed(_) => stranded.was_committed(cargo, scene.coordinator)
+      :restore_named(_, place) => stranded.is_named_by(cargo, place, scene.coordinator)
+      else => false
+    }
+  }
+
   if edit @world is some(scene) {
     answer = obey(edit scene, command) catch refusal {
       match refusal {

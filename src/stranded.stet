@@ -1,8 +1,8 @@
 // The cargo that the loss reports list as stranded, and how much of it a leader has back.
 import ./coordinator { Coordinator }
-import ./log { Cargo, Entry, Origin }
-import ./loss { Fate }
-import ./plan { ClusterId, Plan }
+import ./log { Cargo, Entry, Origin, has_copy }
+import ./loss { Fate, witnesses_of }
+import ./plan { ClusterId, Plan, Report }
 import ./raft { Replica }
 
 // The fate is the strongest among the stranded original and the stranded copies.
@@ -10,14 +10,69 @@ pub data Item { cargo: Cargo, fate: Fate }
 
 pub type Status = restored(number: Size) | waiting(number: Size) | not_restored
 
+// The witness has this cargo or a copy of it at this position, and the recovery didn't keep that.
+spec fn strands(recovery: Plan, witness: Report, at: Int, cargo: Cargo) -> Bool {
+  witness.disk.log.entries.get(at) is some(entry)
+    and recovery.history.get(at) != entry
+    and (entry.record == :copy_of(cargo)
+      or (entry.record == :cargo(cargo.text) and is_place_of(cargo.origin, recovery, witness, at)))
+}
+
+spec fn is_place_of(place: Origin, recovery: Plan, witness: Report, at: Int) -> Bool {
+  place.cluster == recovery.replaces()
+    and place.number == at + 1
+    and witness.disk.log.entries.get(at)?.term == place.term
+}
+
+pub spec fn is_stranded(cargo: Cargo, coordinator: Coordinator) -> Bool {
+  any recovery in coordinator.applied {
+    any witness in witnesses_of(recovery, coordinator) {
+      any at in 0..witness.disk.log.entries.size { strands(recovery, witness, at, cargo) }
+    }
+  }
+}
+
+// A witness had committed its stranded original, or a stranded copy.
+pub spec fn was_committed(cargo: Cargo, coordinator: Coordinator) -> Bool {
+  any recovery in coordinator.applied {
+    any witness in witnesses_of(recovery, coordinator) {
+      any at in 0..witness.disk.committed { strands(recovery, witness, at, cargo) }
+    }
+  }
+}
+
+// The place is its origin, or has a stranded copy of it.
+pub spec fn is_named_by(cargo: Cargo, place: Origin, coordinator: Coordinator) -> Bool {
+  at = place.number - 1
+  place == cargo.origin or any recovery in coordinator.applied {
+    any witness in witnesses_of(recovery, coordinator) {
+      strands(recovery, witness, at, cargo) and is_place_of(place, recovery, witness, at)
+    }
+  }
+}
+
+spec fn is_genuine(item: Item, coordinator: Coordinator) -> Bool {
+  is_stranded(item.cargo, coordinator)
+    and if item.fate is :committed { was_committed(item.cargo, coordinator) }
+}
+
 // Returns each origin once, in order.
 pub fn list(coordinator: Coordinator) -> List<Item> {
+  claim every item in result { is_genuine(item, coordinator) }
+
   var items = Map<Origin, Item>()
   for recovery in coordinator.applied {
+    invariant every _, item in items { is_genuine(item, coordinator) }
+
     for found in loss.assess(recovery, coordinator).stranded {
+      invariant every _, item in items { is_genuine(item, coordinator) }
+
       cargo = cargo_in(recovery.replaces(), found.number, found.entry) else continue
-      edit item = items.get_or_insert(cargo.origin, Item { cargo, fate: found.fate })
-      if strength(found.fate) > strength(item.fate) { item.fate = found.fate }
+      if items.get(cargo.origin) is some(rival) and strength(rival.fate) >= strength(found.fate) {
+        continue
+      }
+
+      items[cargo.origin] = Item { cargo, fate: found.fate }
     }
   }
 
@@ -27,6 +82,10 @@ pub fn list(coordinator: Coordinator) -> List<Item> {
 // Returns the stranded cargo that has this origin, or has a stranded copy in this place. It doesn't
 // use `list`, since an operator may have to name every entry of a long log in turn.
 pub fn find(place: Origin, coordinator: Coordinator) -> Cargo? {
+  claim if result is some(cargo) {
+    is_stranded(cargo, coordinator) and is_named_by(cargo, place, coordinator)
+  }
+
   for recovery in coordinator.applied {
     if recovery.replaces() == place.cluster
         and find_in_place(place, recovery, coordinator) is some(cargo) {
@@ -83,6 +142,13 @@ table strength(fate: Fate) -> Int {
 }
 
 pub fn status(leader: Replica, origin: Origin) -> Status {
+  spec entries = leader.disk.log.entries
+  claim match result {
+    :restored(number) => number <= leader.disk.committed and entries[number - 1].is_copy_of(origin)
+    :waiting(number) => number > leader.disk.committed and entries[number - 1].is_copy_of(origin)
+    :not_restored => not has_copy(entries, origin)
+  }
+
   number = leader.copy_number(origin) else return :not_restored
   if number <= leader.disk.committed { :restored(number) } else { :waiting(number) }
 }

@@ -1,8 +1,8 @@
 // The simulation: servers that crash and restart, the network between them, and time in ticks.
 // It makes no decisions for the servers. The same seed and the same calls give the same run.
 import random
-import ./coordinator { Coordinator, Notice }
-import ./log { Cargo, Name, Term }
+import ./coordinator { Coordinator, Notice, newest_cluster }
+import ./log { Cargo, Entry, Name, Term }
 import ./network { Network, Percent }
 import ./plan { ClusterId }
 import ./raft { BatchSize, Disk }
@@ -214,6 +214,10 @@ pub fn World.reach_coordinator(self) {
 
 // The leader to ask about stranded cargo. Only the current cluster's will do.
 pub fn World.current_leader_via(self, name: Name) -> Name {
+  claim if succeeds {
+    @servers.get(result)?.cluster == newest_cluster(@coordinator.applied)
+  }
+
   @reach_coordinator()
   if @down.has(name) { fail Obstacle.down(name) }
   if @server(name).cluster != @coordinator.cluster() { fail Obstacle.replaced(name) }
@@ -223,6 +227,20 @@ pub fn World.current_leader_via(self, name: Name) -> Name {
 // Hands that leader a copy of stranded cargo. Returns the leader, and the entry's number.
 pub fn World.restore(edit self, via: Name, cargo: Cargo) -> (Name, Size) {
   claim @spares_other_clusters(old @servers, via)
+  claim identical(@coordinator, old @coordinator)
+
+  // It adds just that copy, to just one log of the current cluster. A refusal changes no log.
+  claim every name, before in old @servers {
+    @servers.get(name) is some(after)
+      and if succeeds and name == result.0 {
+        after.cluster == newest_cluster(@coordinator.applied)
+          and after.replica.disk.log.entries
+            == before.replica.disk.log.entries
+              + [Entry { term: before.replica.disk.term, record: :copy_of(cargo) }]
+      } else {
+        after.replica.disk == before.replica.disk
+      }
+  }
 
   leader = @current_leader_via(via)
   @step(leader, (edit server, edit _outbox) => server.restore(cargo))

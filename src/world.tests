@@ -1,6 +1,6 @@
 // Runs whole clusters through generated faults, while an auditor who sees every disk checks the
 // rules in NOTES.md after each tick.
-import ./log { Entry, Origin }
+import ./log { Origin }
 import ./loss
 import ./plan { Plan, Report }
 import ./stranded
