@@ -113,8 +113,6 @@ pub fn find_copies(entries: [Entry]) -> Map<Origin, Size> {
 
   var copies = Map<Origin, Size>()
   for at, entry in entries {
-    invariant is_index_of(copies, entries[..at])
-
     if entry.record is :copy_of(cargo) { copies[cargo.origin] = at + 1 }
   }
 

@@ -302,8 +302,10 @@ fn Replica.follow(edit self, after: Tip, entries: [Entry], committed: Size) -> M
   }
 
   for offset, entry in entries {
-    // The log is as it was up to `after`, and then has the leader's entries so far.
+    // The log is as it was up to `after`.
     invariant rules.agree(@disk.log.entries, old @disk.log.entries, after.size)
+
+    // Then it has the leader's entries so far.
     invariant has_slice(@disk.log.entries, after.size, entries[..offset])
     invariant if has_slice(old @disk.log.entries, after.size, entries[..offset]) {
       @disk.log.entries == old @disk.log.entries

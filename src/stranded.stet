@@ -65,8 +65,6 @@ pub fn list(coordinator: Coordinator) -> List<Item> {
     invariant every _, item in items { is_genuine(item, coordinator) }
 
     for found in loss.assess(recovery, coordinator).stranded {
-      invariant every _, item in items { is_genuine(item, coordinator) }
-
       cargo = cargo_in(recovery.replaces(), found.number, found.entry) else continue
       if items.get(cargo.origin) is some(rival) and strength(rival.fate) >= strength(found.fate) {
         continue

@@ -1,7 +1,7 @@
 // What holds of every fleet, however its run has gone. The claims on Fleet itself are the rest.
 import ../log { Name, copies_are_unique }
 import ../plan { are_consistent }
-import ./cluster { log_fits, part_fits }
+import ./cluster { part_fits }
 import ./fleet { Fleet }
 import ./replication { leader_respects_commits }
 import ./steps { nodes_agree }
@@ -76,6 +76,4 @@ pub proof fn nothing_is_restored_twice(state: Fleet, name: Name) {
 
   // Each log starts as some leader's does, and each cluster is founded on a survivor's log.
   is_tracked(state, name)
-  server = state.servers[name]
-  prove log_fits(state.clusters.by_id[server.cluster].history, server.replica.node())
 }
