@@ -1,6 +1,6 @@
 # salvage
 
-Restarts a cargo log's cluster after most of its servers are lost for good. The survivors report what they have, and an operator approves a plan for a new cluster. Old members that reappear are shut out, and a loss report says what they had. The servers follow Raft, on a simulated network that a script drives.
+Restarts a cargo log's cluster after most of its servers are lost for good. The survivors report what they have, and an operator approves a plan for a new cluster. Old members that reappear are shut out, a loss report says what they had, and that cargo can be restored, once only. The servers follow Raft, on a simulated network that a script drives.
 
     stet build
     tmp/main examples/flood.txt          # three of five are lost, and come back
@@ -8,7 +8,7 @@ Restarts a cargo log's cluster after most of its servers are lost for good. The 
     tmp/main examples/half-changed.txt   # logs that disagree, and a half-finished change
     tmp/main examples/flood.txt --seed 7 --loss 10
 
-The first ends like this:
+The first ends with its loss report, and then restores the stranded cargo through a crash:
 
     > report
       Loss report: cluster 1 replaced cluster 0.
@@ -19,6 +19,21 @@ The first ends like this:
         entry 5  term 2  (natchez was elected)   was committed  on cairo memphis natchez
         entry 6  term 2  2 mules                 was committed  on cairo memphis natchez
       Every old server has reported, so no other committed entry is lost.
+    > at dubuque restore
+      dubuque takes cluster 0 entry 4 term 1 as entry 7.
+      dubuque takes cluster 0 entry 6 term 2 as entry 8.
+      Restored: 0. Waiting: 2. Not restored: 0.
+    > crash dubuque vicksburg
+    > restart dubuque vicksburg
+    > wait
+      [941] dubuque leads cluster 1 in term 5
+      [948] dubuque commits entries 7 to 9 in cluster 1
+    > at dubuque restore
+      Restored: 2. Waiting: 0. Not restored: 0.
+    > at dubuque stranded
+      cluster 0  entry 4  term 1  12 barrels of molasses  was committed  restored as entry 7
+      cluster 0  entry 6  term 2  2 mules                 was committed  restored as entry 8
+      Restored: 2. Waiting: 0. Not restored: 0.
 
 `--seed` picks the delays and timeouts, and `--loss` is the percentage of packets to drop. The same options give the same run. It exits with 1 for a mistake in the script, and 2 for a wrong option or an unreadable file.
 
@@ -37,6 +52,9 @@ With no file it reads standard input a line at a time, so you can read a plan be
 | `approve NUMBER`, `cancel` | Approves that plan, or withdraws one that hasn't been applied. |
 | `wait until decided` | Waits until the approved plan is applied or refused, for at most 500 ticks. |
 | `report` | Prints the loss report. |
+| `at NAME stranded` | Lists the stranded cargo, and how much of it the leader that NAME follows has back. |
+| `at NAME restore` | Gives that leader a copy of all that "was committed" and has no copy in its log. |
+| `at NAME restore cluster 0 entry 5 term 1` | Restores just that cargo, whatever its verdict. |
 | `status`, `log NAME` | Shows every server, or one server's log. |
 
 **`approve` shuts out any server that has come back since the plan was drawn up,** for good. Run `plan` again first to take it in. If so many are back that they can elect a leader, that cancels the old plan and draws up no new one.
@@ -55,6 +73,15 @@ If a plan is canceled or refused, and one of its survivors is lost before the ne
 
 It may have moved on since, so it's still named as not heard from. Once it's a survivor again, or hands in its log, that log takes the report's place.
 
+## Restoring stranded cargo
+Cargo that the loss reports list as stranded is known by its *origin*: the replaced cluster, with the entry's number and term there. A copy carries that origin in the log, so it's always safe to run `restore` again (src/stranded.stet). Cargo that you retype with `write` isn't a copy, and doesn't count as restored.
+
+A copy is "waiting" until the leader has committed it, and then "restored". Like any write, a waiting copy may be overwritten by a later leader, so `wait` and `restore` again until none is waiting. It also changes a survivor, so a plan that was drawn up before it is refused.
+
+A copy that a later recovery keeps still counts. One that it strands is the same cargo, with its first origin, and can be restored again, by that origin or by the copy's own cluster, number and term. Cargo takes the strongest verdict among its stranded original and copies. The loss reports go on listing restored cargo as stranded.
+
+The three commands take no time. They're refused, for the first reason that applies, if the coordinator is down, NAME is down, its cluster has been replaced or it can't reach a leader. Named cargo is also refused if it isn't stranded, or the leader already has it.
+
 ## What's proved, and what's tested
 These are proved of the servers and the coordinator together, for any number of servers, any crashes and membership changes, and a network that loses, repeats and reorders whatever it likes. They're numbered as in NOTES.md.
 
@@ -67,6 +94,7 @@ These are proved of the servers and the coordinator together, for any number of 
 7. Two servers of one cluster never disagree about a committed entry, and never lead in the same term. No server forgets or changes an entry that it knows to be committed. A follower would panic first, and it's proved that no leader asks it to.
 8. "Was committed" and "was never committed" are true of the whole old cluster, including the servers that haven't been heard from or have moved on since they reported. That holds while a plan is on offer, and once it's applied.
 9. A plan's voters and its history come from the answers to its own survey alone.
+10. No log ever holds two copies with one origin, whatever is restored, however often, and through any later recoveries.
 
 The uncertain entries are proved to be exactly the kept ones past those known to be committed. Each verdict is proved to rest on the logs of the survivors and of the old servers that came back, on the others' last reports for a plan for that cluster, and on the history that their cluster started with:
 
@@ -76,7 +104,10 @@ The uncertain entries are proved to be exactly the kept ones past those known to
 | was never committed | One of them has committed another entry in its place, or a later term's entry before it. Or the plan is applied, every old server is a survivor or has handed in its log, and none has committed it. |
 | may have been committed | None of them has committed it, and either some old server is named as not heard from or the plan isn't applied yet. |
 
-Of the simulator, it's proved that a write or a change of voters that's made at one server changes no server of another cluster.
+Of the simulator, it's proved that a write, a restore or a change of voters that's made at one server changes no server of another cluster. These are proved of its commands:
+
+11. Whatever is restored is stranded by an applied plan, and has the text and origin that it's stranded with. Either the command names it, or one of the logs above has committed it or a stranded copy of it. Restoring it adds just that copy to one log of the current cluster, and changes no disk if it's refused.
+12. Cargo counts as restored only if the leader that's asked has committed a copy at that entry, as waiting only if it has an uncommitted one there, and as not restored only if it has none. The leader that's found for these commands is in the current cluster. That the commands ask that leader, and print its answers, is only tested.
 
 **Where the proofs stop.**
 - They're about the real servers and coordinator, as driven by src/safety/fleet.stet. That the command's simulator (src/world.stet) drives them in no other way is only tested.
@@ -88,6 +119,8 @@ Of the simulator, it's proved that a write or a change of voters that's made at 
 - That things get done: a leader is elected, survivors get a plan, an interrupted recovery ends, and old members are shut out and hand in their logs.
 - Judging whether the survivors can still elect a leader.
 - That the events which it prints really happened, and that it refuses just the outsiders as voters.
+- That all the stranded cargo is listed, once each, in order and with its strongest verdict, that all of it can be named, and that `restore` skips none that was committed.
+- Which refusal is given, and that later ticks treat a copy as a write.
 - Reading the script, and the printed text.
 
 ### Finding your way in the proofs

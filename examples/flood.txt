@@ -30,3 +30,11 @@ wait
 at dubuque voters dubuque vicksburg cairo
 status
 report
+
+# The stranded cargo goes back into the log. Asking again after a crash doesn't enter it twice.
+at dubuque restore
+crash dubuque vicksburg
+restart dubuque vicksburg
+wait
+at dubuque restore
+at dubuque stranded

@@ -83,3 +83,20 @@
     entry 5  term 2  (natchez was elected)   was committed  on cairo memphis natchez
     entry 6  term 2  2 mules                 was committed  on cairo memphis natchez
   Every old server has reported, so no other committed entry is lost.
+
+# The stranded cargo goes back into the log. Asking again after a crash doesn't enter it twice.
+> at dubuque restore
+  dubuque takes cluster 0 entry 4 term 1 as entry 7.
+  dubuque takes cluster 0 entry 6 term 2 as entry 8.
+  Restored: 0. Waiting: 2. Not restored: 0.
+> crash dubuque vicksburg
+> restart dubuque vicksburg
+> wait
+  [941] dubuque leads cluster 1 in term 5
+  [948] dubuque commits entries 7 to 9 in cluster 1
+> at dubuque restore
+  Restored: 2. Waiting: 0. Not restored: 0.
+> at dubuque stranded
+  cluster 0  entry 4  term 1  12 barrels of molasses  was committed  restored as entry 7
+  cluster 0  entry 6  term 2  2 mules                 was committed  restored as entry 8
+  Restored: 2. Waiting: 0. Not restored: 0.
