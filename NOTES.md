@@ -1,7 +1,7 @@
 # Notes
 
 ## Open questions about the spec
-None.
+- Should a write-off settle a verdict? Its ticket says that a written-off server "counts as having reported". Taken for the verdicts too, writing off the last one would turn "may have been committed" into "was never committed", even of cargo that this very server committed, which breaks rule 8. So for now it counts as having reported only for who is awaited, and no verdict changes. If such cargo should be shown as closed, it needs a verdict with other words.
 
 ## Rules that must always hold
 1. Every entry that a survivor knows to be committed is kept, in its place.
@@ -16,6 +16,8 @@ None.
 10. No log ever holds two copies with one origin, through any retries, crashes, changes of leader and later recoveries.
 11. Only stranded cargo is restored, with its text unchanged, and only into the current cluster. Unless it "was committed", the operator has to name it.
 12. Cargo is called restored only if the current cluster has committed its copy.
+13. Only a server of a replaced cluster is ever written off, and only by a command that names it.
+14. Writing off changes nothing on any server.
 
 ## Other rules
 - A survivor is any server of the current cluster that answers the survey. Each becomes a voter, even one that was being added or had been removed.
@@ -42,6 +44,8 @@ None.
 - Stranded cargo is what the loss reports list now, so a plan that's only on offer strands none. If a server hands in a log without an entry of its earlier report, `stranded` no longer lists or counts that cargo, though a copy of it stays in the log.
 - Cargo that one recovery kept and the next one drops has its origin in the cluster that the later one replaced.
 - A survivor that has yet to join is still in the old cluster, so `stranded` and `restore` tell it that its cluster has been replaced.
+- A written-off server's earlier report still counts, and the coordinator goes on asking for its log.
+- A write-off covers just the servers that it names. If a cut-off old majority then starts a blank server, that one is "Not heard from", even after "No old server is still awaited".
 - An unknown server is a mistake even while the coordinator is down. Entry 0, or a cluster that never was, just isn't stranded cargo.
 - A refused request is printed, and the script goes on. A mistake in the script ends the run.
 - Names are ASCII letters, digits, `-` and `_`, and no server may be called `coordinator`.
