@@ -25,6 +25,7 @@ pub type Notice =
   | handed_in(Name)
 
 pub data NotProposed { id: ClusterId }
+pub data NotAwaited { name: Name }
 
 // What a server reported for this plan. It may have moved on since.
 pub data DatedReport { as_of: ClusterId, report: Report }
@@ -40,6 +41,8 @@ pub type Coordinator {
   pub readonly returned: Map<Name, Frozen<Report>> = Map(),
   // Each server's report for the last plan that it was in, whatever became of that plan.
   pub readonly reported: Map<Name, DatedReport> = Map(),
+  // The old members that the operator has given up on. One may be in `returned` too, by now.
+  pub readonly written_off: Set<Name> = Set(),
   pub readonly last_survey: Int = 0,
   pub readonly last_plan: ClusterId = 0,
   ticks: Int = 0,
@@ -110,6 +113,12 @@ pub fn Coordinator.reported_in(self, cluster: ClusterId, name: Name) -> read Dat
   if dated.report.cluster == cluster { dated } else { none }
 }
 
+// Whether a loss report is still waiting for this server's log.
+pub fn Coordinator.awaits(self, name: Name) -> Bool {
+  is_old = @roster.get(name) is some(home) and home < @cluster()
+  is_old and not @returned.has(name) and not @written_off.has(name)
+}
+
 pub fn Coordinator.enroll(edit self, name: Name, cluster: ClusterId) { @roster[name] = cluster }
 
 // Forgets a survey, and who has answered. An approval stands.
@@ -159,6 +168,13 @@ pub fn Coordinator.cancel(edit self) -> Notice? {
   notice = Notice.canceled(open.id)
   @stage = :idle
   notice
+}
+
+// The loss reports stop waiting for these servers. They're still asked for their logs, in case one
+// turns up.
+pub fn Coordinator.write_off(edit self, names: [Name]) {
+  if names.first_where(name => not @awaits(name)) is some(name) { fail NotAwaited { name } }
+  @written_off.extend(names)
 }
 
 // The protocol

@@ -88,3 +88,19 @@ test "a restart abandons a survey" {
   coordinator.restart()
   expect coordinator.stage is :idle
 }
+
+test "only old members that are still awaited are written off, all of them or none" {
+  var coordinator = with_proposal()
+  coordinator.approve(1)
+  expect coordinator.write_off(["c"]) fails NotAwaited { name: "c" }
+
+  for name in ["a", "b"] { _ = coordinator.hear(name, :holding(1)) }
+  _ = coordinator.hear("e", :last_report(Frozen.of(report("e", disk_of_five(1, 1, [])))))
+  expect coordinator.write_off(["c", "a", "e"]) fails NotAwaited { name: "a" }
+  expect coordinator.write_off(["c", "e", "a"]) fails NotAwaited { name: "e" }
+
+  coordinator.write_off(["c"])
+  coordinator.restart()
+  expect coordinator.write_off(["d", "c"]) fails NotAwaited { name: "c" }
+  expect coordinator.written_off.keys() == ["c"]
+}
