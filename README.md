@@ -52,6 +52,7 @@ With no file it reads standard input a line at a time, so you can read a plan be
 | `approve NUMBER`, `cancel` | Approves that plan, or withdraws one that hasn't been applied. |
 | `wait until decided` | Waits until the approved plan is applied or refused, for at most 500 ticks. |
 | `report` | Prints the loss report. |
+| `write off NAME...` | Stops the loss reports waiting for these old servers, which are gone for good. |
 | `at NAME stranded` | Lists the stranded cargo, and how much of it the leader that NAME follows has back. |
 | `at NAME restore` | Gives that leader a copy of all that "was committed" and has no copy in its log. |
 | `at NAME restore cluster 0 entry 5 term 1` | Restores just that cargo, whatever its verdict. |

@@ -64,8 +64,13 @@ fn losses(recovery: Plan, coordinator: Coordinator) -> Text {
     return text + "Every old server has reported, so no other committed entry is lost.\n"
   }
 
-  text.add("Not heard from: {wording.names(found.unheard)}.\n")
-  text + "May have been lost: anything from entry {known + 1} on that only they hold.\n"
+  awaited = found.unheard.filter(name => not coordinator.written_off.has(name))
+  written_off = found.unheard.filter(name => coordinator.written_off.has(name))
+  if not awaited.is_empty() { text.add("Not heard from: {wording.names(awaited)}.\n") }
+  if not written_off.is_empty() { text.add("Written off: {wording.names(written_off)}.\n") }
+  text.add("May have been lost: anything from entry {known + 1} on that only they hold.\n")
+  if awaited.is_empty() { text.add("No old server is still awaited.\n") }
+  text
 }
 
 fn findings(heading: Str, list: [Finding], as_of: Map<Name, ClusterId>) -> Text {

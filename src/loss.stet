@@ -14,7 +14,7 @@ pub data Finding { number: Size, entry: Entry, fate: Fate, holders: List<Name> }
 pub data Losses {
   uncertain: List<Finding>,  // kept, though no survivor knew them to be committed
   stranded: List<Finding>,   // in some old log, but not in the new cluster's
-  unheard: List<Name>,       // old servers, whose logs may hold more
+  unheard: List<Name>,       // old servers, written off or not, whose logs may hold more
   // For each of those whose report for an earlier plan is counted, that plan.
   as_of: Map<Name, ClusterId> = Map(),
 }
@@ -88,6 +88,8 @@ pub fn assess(recovery: Plan, coordinator: Coordinator) -> Losses {
   surest = witnesses.max_by(witness => witness.disk.committed) else panic("a plan has a survivor")
   known = copy surest.disk.committed_entries()
   is_applied = coordinator.applied.any(past => past.id == recovery.id)
+
+  // A write-off doesn't complete the evidence, since that server alone may know of a commit.
   evidence = Evidence { witnesses, known, is_complete: is_applied and unheard.is_empty() }
 
   var uncertain = List<Finding>()

@@ -5,6 +5,7 @@ const examples = embed "../examples/"
 const transcripts = embed "../test/expected/"
 const between_plans = embed "../test/between-plans/"
 const restoring = embed "../test/restoring/"
+const writing_off = embed "../test/writing-off/"
 
 fn with_tool(scene: fn()) { scenarios.run(main, autostart: false, files: [], scene) }
 
@@ -398,6 +399,66 @@ test "a malformed restore or an unknown server is a mistake, before any refusal"
         stdout: "> servers a b c\n> at a stranded\n  Refused: a can't reach a leader.\n",
         stderr: "salvage: line 3: can't understand 'at a restore cluster 0 entry 3'\n",
       }
+  })
+}
+
+test "each transcript of a write-off is what its own commands print" with scenarios {
+  expect_transcript(writing_off[each(0..writing_off.size)].1.utf8_lossy())
+}
+
+test "writing off all who knew of a commit doesn't deny it" with scenarios {
+  unannounced = "servers a b c d e; wait; at a write tea; wait 4; isolate a b c; wait"
+  expect_story(
+    "{unannounced}; plan; approve 1; wait; write off a b c; report; heal; wait; report",
+    [
+      "a commits entry 3 in cluster 0",
+      "> write off a b c\n> report",
+      "tea  may have been committed  on d e\n",
+      "No old server is still awaited.",
+      "tea  was committed  on d e a b c\n",
+      "Every old server has reported",
+    ],
+  )
+}
+
+test "a write-off lasts through a later recovery, and doesn't disturb its plan" with scenarios {
+  expect_story(
+    "{recovered}; write off c; crash b; plan; write off b; write off d; approve 2; write off e; wait; report",
+    [
+      "Refused: no loss report is waiting for b.",
+      "plan 2 is applied",
+      "none.\n  Written off: c d e.",
+      "No old server is still awaited.\n  Loss report: cluster 2 replaced cluster 1.",
+      "Not heard from: b.\n  May have been lost",
+    ],
+  )
+}
+
+test "a survivor that has yet to join can't be written off" with scenarios {
+  expect_ending(
+    "{split}; wait until decided; crash d; wait; write off d",
+    "Refused: no loss report is waiting for d.",
+  )
+}
+
+test "a blank server that written-off servers start is awaited" with scenarios {
+  expect_story("{split}; wait; write off a b c; at a voters a b f; report; write off f; report", [
+    "Not heard from: f.\n  Written off: a b c.",
+    "only they hold.\n> write off f",
+    "Written off: a b c f.",
+  ])
+}
+
+test "writing off an unknown server is a mistake, before any refusal" with scenarios {
+  with_tool(() => {
+    expect run_command("", input: "servers a b c\nwrite off a zed\nwait\n") == CommandResult {
+      exit_code: 1,
+      stdout: "> servers a b c\n",
+      stderr: "salvage: line 2: there's no server named zed\n",
+    }
+
+    expect run_command("", input: "servers a\ncrash coordinator\nwrite off z").stderr
+      == "salvage: line 3: there's no server named z\n"
   })
 }
 

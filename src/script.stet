@@ -18,6 +18,7 @@ pub type Command =
   | approve(ClusterId)
   | cancel
   | report
+  | write_off(List<Name>)
   | crash(List<Name>)
   | restart(List<Name>)
   | isolate(List<Name>)
@@ -47,6 +48,7 @@ pub fn parse(line: Str) -> Command? {
     ["approve", id] => :approve(parse_number(id))
     ["cancel"] => :cancel
     ["report"] => :report
+    ["write", "off", ..] => :write_off(parse_servers(words[2..]))
     ["crash", ..] => :crash(parse_names(words[1..]))
     ["restart", ..] => :restart(parse_names(words[1..]))
     ["isolate", ..] => :isolate(parse_names(words[1..]))

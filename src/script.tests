@@ -1,5 +1,6 @@
 test "cargo is kept as it was written" {
   expect parse("  at a  write write  #4: 2 × tea ") == :write("a", "write  #4: 2 × tea")
+  expect parse("at a write off b") == :write("a", "off b")
 }
 
 test "blank lines and comments are skipped" { expect parse(each("", " \t", " # wait")) is none }
@@ -20,6 +21,9 @@ test mistake_in {
   "crash a, b"                => "'a,' isn't a name: use letters, digits, - and _"
   "at a write"                => "can't understand 'at a write'"
   "at a stranded now"         => "can't understand 'at a stranded now'"
+  "write off"                 => "name at least one server"
+  "write off a b a"           => "a is named twice"
+  "write off a coordinator"   => "the coordinator can't be a server"
   "heal a"                    => "can't understand 'heal a'"
 }
 

@@ -1,6 +1,6 @@
 // Runs a script's commands on a world, and says what came of each.
 import ./briefing
-import ./coordinator { NotProposed }
+import ./coordinator { NotAwaited, NotProposed }
 import ./log { Cargo, Name, Origin }
 import ./raft
 import ./script { Command, Mistake }
@@ -36,6 +36,7 @@ pub fn Session.run(edit self, command: Command) -> Text {
         Mistake(mistake) => fail mistake
         Obstacle(reason) => refused(wording.obstacle(reason))
         NotProposed(asked) => refused("plan {asked.id} isn't waiting for approval")
+        NotAwaited(asked) => refused("no loss report is waiting for {asked.name}")
         raft.Refusal(:already_changing) => refused("a membership change is still under way")
         raft.Refusal(:already_has(leader, number)) =>
           refused("{leader} already has it as entry {number}")
@@ -84,6 +85,7 @@ fn obey(edit scene: World, command: Command) -> Text {
       scene.reach_coordinator()
       return wording.indented(briefing.loss_report(scene.coordinator))
     }
+    :write_off(names) => scene.write_off(names.map(name => known(scene, name)))
     :crash(names) => for name in all_known(scene, names) { scene.crash(name) }
     :restart(names) => for name in all_known(scene, names) { scene.restart(name) }
     :isolate(names) => scene.isolate(all_known(scene, names))

@@ -264,3 +264,8 @@ pub fn World.cancel(edit self) -> Bool {
   @events.push((@now, :notice(notice)))
   true
 }
+
+pub fn World.write_off(edit self, names: [Name]) {
+  @reach_coordinator()
+  @coordinator.write_off(names)
+}
