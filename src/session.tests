@@ -41,3 +41,13 @@ test "later ticks are as if each copy had been a write" {
     expect restored.play(command) == written.play(command)
   }
 }
+
+test "later ticks are as if nobody had been written off" {
+  var plain = Session(Conditions { seed: each(1..=5), loss: each(0, 10) })
+  _ = plain.play("servers a b c d e; wait; isolate a b c; wait 300; plan; approve 1; wait")
+  var written_off = copy plain
+  expect written_off.play("write off a b c") == ""
+  for command in ["at a write tea", "at d write rum", "wait", "heal; wait 300", "status"] {
+    expect written_off.play(command) == plain.play(command)
+  }
+}

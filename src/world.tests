@@ -1,5 +1,7 @@
 // Runs whole clusters through generated faults, while an auditor who sees every disk checks the
 // rules in NOTES.md after each tick.
+import ./briefing
+import ./coordinator { NotAwaited }
 import ./log { Origin }
 import ./loss
 import ./plan { Plan, Report }
@@ -596,6 +598,80 @@ test "those floods keep some copies, and strand others that are then restored ag
   expect plans.count(past => past.history.any(entry => entry.record is :copy_of(_))) > 5
   expect audits.count(audit => audit.sightings().any(line => line.place != line.cargo.origin)) > 5
   expect audits.count(audit => audit.restores.any((_, times) => times > 1)) > 5
+}
+
+// The servers that the printed loss reports list under this heading.
+fn Audit.listed_as(self, heading: Str) -> List<Name> {
+  var names = List<Name>()
+  for line in briefing.loss_report(@world.coordinator).lines() {
+    listed = line.strip_prefix("{heading}: ") else continue
+    for name in listed.trim_suffix(".").words() { names.push(name) }
+  }
+
+  names
+}
+
+// Expects that they're written off just if the reports list them all as not heard from.
+fn Audit.write_off(edit self, names: [Name]) {
+  var awaited = @listed_as("Not heard from"), gone = @listed_as("Written off")
+  if @world.down.has(coordinator_name) {
+    expect @world.write_off(names) fails Obstacle.down(coordinator_name)
+  } else if names.first_where(name => not awaited.has(name)) is some(name) {
+    expect @world.write_off(names) fails NotAwaited { name }
+  } else {
+    @world.write_off(names)
+    awaited.retain(name => not names.has(name))
+    gone.extend(names)
+  }
+
+  expect @listed_as("Not heard from") == awaited
+  expect @listed_as("Written off").sorted() == gone.sorted()
+}
+
+// Runs the same floods twice over, and writes servers off in just one of the runs.
+fn write_off_between_floods(size: ClusterSize, seed: Int, drops: Percent) -> Audit {
+  var audit = Audit(size, seed, drops), rng = random.new(seed)
+  var plain = Audit(size, seed, drops), plain_rng = random.new(seed)
+  var picks = random.stream(seed, 2)
+  for _ in 0..3 {
+    audit.flood(edit rng)
+    plain.flood(edit plain_rng)
+    for _ in 0..picks.below(30) {
+      audit.write_off(picks.sample(audit.world.servers.keys(), 1 + picks.below(3)))
+    }
+
+    audit.expect_honest_reports()
+    expect audit.notices == plain.notices
+    for name, server in plain.world.servers {
+      expect audit.world.server(name).report() == server.report()
+      expect glance(audit.world.server(name)) == glance(server)
+    }
+
+    for past in audit.world.coordinator.applied {
+      expect loss.assess(past, audit.world.coordinator)
+        == loss.assess(past, plain.world.coordinator)
+    }
+  }
+
+  audit.expect_settled()
+  plain.expect_settled()
+  expect briefing.loss_report(audit.world.coordinator)
+    == briefing.loss_report(plain.world.coordinator)
+  audit
+}
+
+test "through floods, a write-off changes who is awaited and nothing else" (
+  size: ClusterSize,
+  seed: Int,
+  drops: Drops,
+) {
+  _ = write_off_between_floods(size, seed, drops)
+}
+
+test "those floods write servers off, even with more than one recovery" {
+  audits = List.filled_by(60, seed => write_off_between_floods(5, seed, 10))
+  with_write_offs = audits.filter(audit => not audit.world.coordinator.written_off.is_empty())
+  expect with_write_offs.size > 10 and with_write_offs.any(audit => audit.books.size > 2)
 }
 
 test "a second recovery hides no loss, however little its one survivor had copied" {
