@@ -91,6 +91,8 @@ pub type Coordinator {
   claim every method {
     identical(@reported, old @reported) or (@stage is :proposed(open) and open.id > old @last_plan)
   }
+  // Only the operator writes a server off, and that lasts through crashes and later recoveries.
+  claim every method except [write_off] { identical(@written_off, old @written_off) }
 
 pub spec fn newest_cluster(applied: [Frozen<Plan>]) -> Int {
   if applied.size == 0 { 0 } else { applied[applied.size - 1].id }
@@ -173,6 +175,15 @@ pub fn Coordinator.cancel(edit self) -> Notice? {
 // The loss reports stop waiting for these servers. They're still asked for their logs, in case one
 // turns up.
 pub fn Coordinator.write_off(edit self, names: [Name]) {
+  claim succeeds == every name in names { (old self).awaits(name) }
+
+  // It writes off just those named, or nobody if it's refused, and changes nothing else.
+  claim every name: Name {
+    @written_off.has(name) == ((old @written_off).has(name) or (succeeds and names.has(name)))
+  }
+
+  claim identical(self, Coordinator { ..old self, written_off: @written_off })
+
   if names.first_where(name => not @awaits(name)) is some(name) { fail NotAwaited { name } }
   @written_off.extend(names)
 }

@@ -13,8 +13,9 @@ import ./script { Mistake }
 import ./session { Session }
 import ./world { Conditions, World }
 
-// Only a script's command can approve a plan.
+// Only a script's command can approve a plan, or write a server off.
 claim never uses coordinator.Coordinator.approve except [Session.run]
+claim never uses coordinator.Coordinator.write_off except [Session.run]
 
 // Nor can anything else make a copy of stranded cargo.
 claim never uses raft.Replica.restore except [World.restore]

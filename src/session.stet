@@ -21,6 +21,11 @@ pub fn Session.run(edit self, command: Command) -> Text {
   // No plan is approved unless the operator's command names it.
   claim before coordinator.Coordinator.approve(_, id) { command == :approve(id) }
 
+  // Nor is any server written off.
+  claim before coordinator.Coordinator.write_off(_, names) {
+    command is :write_off(named) and named == names
+  }
+
   // Only stranded cargo is restored. Unless it was committed, the operator's command names it.
   claim before World.restore(scene, _, cargo) {
     stranded.is_stranded(cargo, scene.coordinator) and match command {
@@ -56,6 +61,8 @@ pub fn Session.run(edit self, command: Command) -> Text {
 fn refused(reason: Str) -> Text { "  Refused: {reason}.\n" }
 
 fn obey(edit scene: World, command: Command) -> Text {
+  claim if command is :write_off(_) { identical(scene.servers, old scene.servers) }
+
   match command {
     :servers(_) => fail Mistake { message: "the servers have been started already" }
     :write(via, cargo) => {

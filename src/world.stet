@@ -266,6 +266,9 @@ pub fn World.cancel(edit self) -> Bool {
 }
 
 pub fn World.write_off(edit self, names: [Name]) {
+  // It changes no server, sends nothing and takes no time.
+  claim identical(self, World { ..old self, coordinator: @coordinator })
+
   @reach_coordinator()
   @coordinator.write_off(names)
 }

@@ -85,6 +85,10 @@ pub type Fleet {
   claim every earlier in @drawn {
     every survivor in earlier.survivors { is_borne_out(survivor, @servers) }
   }
+  // Rule 13. Only a server that was left behind in a replaced cluster is written off.
+  claim every name in @coordinator.written_off {
+    @coordinator.roster.get(name) is some(home) and home < newest_cluster(@coordinator.applied)
+  }
 
   // The rest is what makes those hold from one step to the next.
   claim every earlier in @drawn {
@@ -205,7 +209,7 @@ pub type Prompt =
   | change_voters(List<Name>)
   | crash
 
-// All that can happen to the coordinator, apart from that and an approval.
+// All that can happen to the coordinator, apart from that, an approval and a write-off.
 pub type Cue = tick | survey | cancel | crash
 
 pub fn Fleet.prompt(edit self, name: Name, prompt: Prompt) {
@@ -313,6 +317,10 @@ pub fn Fleet.approve(edit self, id: ClusterId) {
   :proposed(offered) = copy @coordinator.stage else return
   @coordinator.approve(id) catch _ { return }
   @approved[id] = offered
+}
+
+pub fn Fleet.write_off(edit self, names: [Name]) {
+  @coordinator.write_off(names) catch _ {}
 }
 
 // Starts a blank server in the same cluster as `beside`. Its name has to be new: a server that took

@@ -35,6 +35,8 @@ test "a fleet commits, recovers, grows and shuts out an old member, whatever arr
   fleet.run(["a", "b"], 100)
   fleet.approve(1)
   fleet.run(["a", "b"], 40)
+  for name in ["b", "c"] { fleet.write_off([name]) }
+  expect fleet.coordinator.written_off.keys() == ["c"]
   fleet.add_blank("f", "a", 8)
   fleet.prompt("a", :change_voters(["a", "b", "f"]))
   fleet.prompt("a", :write("rum"))

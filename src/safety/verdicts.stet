@@ -59,7 +59,7 @@ pub proof fn verdicts_are_true(state: Fleet, recovery: Frozen<Plan>) {
 }
 
 // Rule 6. All that's on the disk of any server of the old cluster is kept or listed as stranded,
-// unless the report names that server as not heard from.
+// unless the report names that server as not heard from or written off.
 pub proof fn nothing_is_lost_silently(state: Fleet, recovery: Frozen<Plan>, name: Name) {
   require state.coordinator.applied.has(recovery)
   require state.servers.get(name)?.cluster == recovery.replaces()
@@ -112,6 +112,24 @@ pub proof fn no_report_is_forgotten(
     prove is_left_behind(report.name, recovery, state.coordinator)
     prove not state.coordinator.returned.has(report.name)
     prove state.coordinator.reported.get(report.name)?.report == report
+  }
+}
+
+// Rule 13. A server can be written off just if some applied plan left it behind, and it has neither
+// handed in its log nor been written off already. `assess` claims that its report names just those.
+pub proof fn just_the_missing_are_awaited(state: Fleet, name: Name) {
+  spec office = state.coordinator
+  claim office.awaits(name)
+    == ((any past in office.applied { is_left_behind(name, past, office) })
+      and not office.returned.has(name)
+      and not office.written_off.has(name))
+
+  // Its cluster is the first or was founded by a plan, so the next plan replaced it.
+  if office.awaits(name) and office.roster.get(name) is some(home) {
+    prove home == 0 or office.has_applied(home)
+    next = (office.applied.find_where(past => past.id == home) else -1) + 1
+    prove office.applied[next].replaces() == home
+    prove is_left_behind(name, office.applied[next], office)
   }
 }
 
