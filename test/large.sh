@@ -32,7 +32,7 @@ grep -q 'Known committed, and kept: entries 1 to 50002\.' out
 [ "$(grep -c 'takes cluster 0' out)" = 200000 ]
 [ "$(grep -c 'crate .* was committed  restored as entry' out)" = 200000 ]
 
-# 51 of 101 servers are lost, and come back.
+# 51 of 101 servers are lost, are written off, and come back.
 lost=$(seq -s ' ' -f 's%.0f' 51)
 "$PROGRAM" > out <<SCRIPT
 servers $(seq -s ' ' -f 's%.0f' 101)
@@ -41,6 +41,8 @@ crash $lost
 plan
 approve 1
 wait
+write off $lost
+report
 restart $lost
 wait 1000
 report
@@ -48,3 +50,4 @@ SCRIPT
 [ "$(grep -c 'joins cluster 1' out)" = 50 ]
 [ "$(grep -c 'is shut out' out)" = 51 ]
 grep -q 'commits entry 4 in cluster 1' out
+grep -qxF "  Written off: $lost." out
