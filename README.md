@@ -72,7 +72,20 @@ If a plan is canceled or refused, and one of its survivors is lost before the ne
 
     entry 3  term 1  tea  was committed  on d (as of plan 1)
 
-It may have moved on since, so it's still named as not heard from. Once it's a survivor again, or hands in its log, that log takes the report's place.
+It may have moved on since, so it's still named as not heard from, unless it's written off. Once it's a survivor again, or hands in its log, that log takes the report's place.
+
+## Writing off servers
+`write off b c` says that those old servers are gone for good. It prints nothing and takes no time, and it lasts through crashes and later recoveries. Their loss report then ends:
+
+    Not heard from: a.
+    Written off: b c.
+    May have been lost: anything from entry 4 on that only they hold.
+
+Once a is written off too, or hands in its log, the first line goes, and the report ends with `No old server is still awaited.` A written-off server that turns up is shut out like any other. Its log then counts, and it's no longer shown as written off.
+
+**A write-off changes no verdict.** A written-off server may be the only one that knew of a commit, so an entry that "may have been committed" stays that way, even when nobody is awaited.
+
+The command is refused, and writes off nobody, if the coordinator is down, or else if it names a server that no applied plan's report now lists as not heard from.
 
 ## Restoring stranded cargo
 Cargo that the loss reports list as stranded is known by its *origin*: the replaced cluster, with the entry's number and term there. A copy carries that origin in the log, so it's always safe to run `restore` again (src/stranded.stet). Cargo that you retype with `write` isn't a copy, and doesn't count as restored.
@@ -91,7 +104,7 @@ These are proved of the servers and the coordinator together, for any number of 
 3. A plan is applied only if each survivor's disk is, at that moment, exactly as the plan describes it. It's applied as soon as all have said that they're holding, since the coordinator last started, and one refusal or a `cancel` before then ends it.
 4. A server that's left behind never gets into a later cluster, and none of its Raft messages, votes included, ever counts there. Only a server whose cluster has been replaced is shut out, and it stays out.
 5. A held server changes nothing on its disk until it's told what became of that very plan. Nobody is released from a plan that was applied, so each of its survivors has either joined or is still held for it. A plan only ever replaces the current cluster, so none is replaced twice.
-6. Every entry of a survivor, or of any server that's still in the old cluster, is either kept or found to be stranded, unless that server is named as not heard from. Every entry that one recovery kept is kept or found to be stranded by the next. Every entry in the last report that a server made for a plan is kept or found to be stranded by any later plan for that cluster, unless the server has handed in its log. Nothing that's kept is called stranded.
+6. Every entry of a survivor, or of any server that's still in the old cluster, is either kept or found to be stranded, unless that server is named as not heard from or written off. Every entry that one recovery kept is kept or found to be stranded by the next. Every entry in the last report that a server made for a plan is kept or found to be stranded by any later plan for that cluster, unless the server has handed in its log. Nothing that's kept is called stranded.
 7. Two servers of one cluster never disagree about a committed entry, and never lead in the same term. No server forgets or changes an entry that it knows to be committed. A follower would panic first, and it's proved that no leader asks it to.
 8. "Was committed" and "was never committed" are true of the whole old cluster, including the servers that haven't been heard from or have moved on since they reported. That holds while a plan is on offer, and once it's applied.
 9. A plan's voters and its history come from the answers to its own survey alone.
@@ -103,12 +116,14 @@ The uncertain entries are proved to be exactly the kept ones past those known to
 |-|-|
 | was committed | One of those logs has it committed. |
 | was never committed | One of them has committed another entry in its place, or a later term's entry before it. Or the plan is applied, every old server is a survivor or has handed in its log, and none has committed it. |
-| may have been committed | None of them has committed it, and either some old server is named as not heard from or the plan isn't applied yet. |
+| may have been committed | None of them has committed it, and either some old server is named as not heard from or written off, or the plan isn't applied yet. |
 
 Of the simulator, it's proved that a write, a restore or a change of voters that's made at one server changes no server of another cluster. These are proved of its commands:
 
 11. Whatever is restored is stranded by an applied plan, and has the text and origin that it's stranded with. Either the command names it, or one of the logs above has committed it or a stranded copy of it. Restoring it adds just that copy to one log of the current cluster, and changes no disk if it's refused.
 12. Cargo counts as restored only if the leader that's asked has committed a copy at that entry, as waiting only if it has an uncommitted one there, and as not restored only if it has none. The leader that's found for these commands is in the current cluster. That the commands ask that leader, and print its answers, is only tested.
+13. A server is written off only by a `write off` that names it. The coordinator accepts that just if each server named was left behind by an applied plan, and has neither handed in its log nor been written off. It then writes off all of them, and otherwise none, and no crash or later recovery undoes that.
+14. Writing off changes no server, sends nothing and takes no time.
 
 **Where the proofs stop.**
 - They're about the real servers and coordinator, as driven by src/safety/fleet.stet. That the command's simulator (src/world.stet) drives them in no other way is only tested.
@@ -122,6 +137,7 @@ Of the simulator, it's proved that a write, a restore or a change of voters that
 - That the events which it prints really happened, and that it refuses just the outsiders as voters.
 - That all the stranded cargo is listed, once each, in order and with its strongest verdict, that all of it can be named, and that `restore` skips none that was committed.
 - Which refusal is given, and that later ticks treat a copy as a write.
+- That a loss report puts each missing server under the right heading, and that a write-off changes no verdict and no later tick.
 - Reading the script, and the printed text.
 
 ### Finding your way in the proofs
