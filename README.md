@@ -97,20 +97,26 @@ A copy that a later recovery keeps still counts. One that it strands is the same
 The three commands take no time. They're refused, for the first reason that applies, if the coordinator is down, NAME is down, its cluster has been replaced or it can't reach a leader. Named cargo is also refused if it isn't stranded, or the leader already has it.
 
 ## What's proved, and what's tested
-These are proved of the servers and the coordinator together, for any number of servers, any crashes and membership changes, and a network that loses, repeats and reorders whatever it likes. They're numbered as in NOTES.md.
+The rules are numbered as in NOTES.md. A plan's *survivors* are the servers that answered its survey in time, and the rest of the old cluster is *left behind*. An entry is *committed* if some server has marked it so, or if its cluster started with it. Reaching a majority isn't enough.
 
-1. A server answers a survey with just what's on its disk, and every server whose answer arrives in time is in the plan. The plan keeps every entry that a survivor reported as committed, in its place, and calls no other entry known. Its history is the most up-to-date survivor's log that does so, and a survivor that joins has all of it committed from then on.
-2. A plan is approved only by an `approve` command that names it. No server is asked to hold for any other plan. A server joins only when it's told to, and is told to only once the plan is applied.
-3. A plan is applied only if each survivor's disk is, at that moment, exactly as the plan describes it. It's applied as soon as all have said that they're holding, since the coordinator last started, and one refusal or a `cancel` before then ends it.
-4. A server that's left behind never gets into a later cluster, and none of its Raft messages, votes included, ever counts there. Only a server whose cluster has been replaced is shut out, and it stays out.
-5. A held server changes nothing on its disk until it's told what became of that very plan. Nobody is released from a plan that was applied, so each of its survivors has either joined or is still held for it. A plan only ever replaces the current cluster, so none is replaced twice.
-6. Every entry of a survivor, or of any server that's still in the old cluster, is either kept or found to be stranded, unless that server is named as not heard from or written off. Every entry that one recovery kept is kept or found to be stranded by the next. Every entry in the last report that a server made for a plan is kept or found to be stranded by any later plan for that cluster, unless the server has handed in its log. Nothing that's kept is called stranded.
-7. Two servers of one cluster never disagree about a committed entry, and never lead in the same term. No server forgets or changes an entry that it knows to be committed. A follower would panic first, and it's proved that no leader asks it to.
-8. "Was committed" and "was never committed" are true of the whole old cluster, including the servers that haven't been heard from or have moved on since they reported. That holds while a plan is on offer, and once it's applied.
+**Proved of the servers and the coordinator together,** for any number of servers, any crashes and changes of voters, and a network that loses, repeats and reorders whatever it likes:
+
+1. A plan keeps, in its place, every entry that a survivor reported as committed, and calls no other entry "known committed". Its history is the most up-to-date survivor's log that has them all, and the rest of that history is called uncertain. Each report is just what was on that server's disk, and no survivor is left out. One that joins has the whole history committed from then on.
+2. A plan is approved only by an `approve` that names it. Servers are asked to hold still only for an approved plan, and join its cluster only once it's applied.
+3. A plan is applied only if each survivor's disk is still exactly as the plan describes it. It's applied as soon as all have told the coordinator, since it last started, that they're holding. Before then, one refusal or a `cancel` ends it.
+4. A server that's left behind never gets into a later cluster, and none of its votes or other Raft messages ever counts there. Only a server whose cluster has been replaced is shut out, and it stays out.
+5. Once a plan is applied, each of its survivors has either joined or is still held for it. A held server changes nothing on its disk until it's told what became of that plan. No cluster is replaced twice.
+6. A recovery calls nothing stranded that it keeps. It either keeps, or finds to be stranded, every entry in:
+   - a survivor's log
+   - the log of a server that's left behind, unless it's named as not heard from or written off
+   - the history that the recovery before it kept
+   - a server's last report for a plan to replace that cluster, unless it has since handed in its log.
+7. Two servers of one cluster never disagree about a committed entry, and never lead in the same term. No server forgets or changes an entry that it knows to be committed, and no leader asks it to.
+8. In a plan or a loss report, "was committed" and "was never committed" are true of the whole old cluster, including the servers that haven't been heard from or have moved on since they reported. This doesn't cover `stranded`, which may show a copy's verdict in place of the original's.
 9. A plan's voters and its history come from the answers to its own survey alone.
 10. No log ever holds two copies with one origin, whatever is restored, however often, and through any later recoveries.
 
-The uncertain entries are proved to be exactly the kept ones past those known to be committed. Each verdict is proved to rest on the logs of the survivors and of the old servers that came back, on the others' last reports for a plan for that cluster, and on the history that their cluster started with:
+Each verdict in a plan or a loss report is proved to rest on what the coordinator has of the logs in rule 6:
 
 | Verdict | What it rests on |
 |-|-|
@@ -118,27 +124,27 @@ The uncertain entries are proved to be exactly the kept ones past those known to
 | was never committed | One of them has committed another entry in its place, or a later term's entry before it. Or the plan is applied, every old server is a survivor or has handed in its log, and none has committed it. |
 | may have been committed | None of them has committed it, and either some old server is named as not heard from or written off, or the plan isn't applied yet. |
 
-Of the simulator, it's proved that a write, a restore or a change of voters that's made at one server changes no server of another cluster. These are proved of its commands:
+**Proved of the simulator's actions.** A write, a restore or a change of voters that's made at one server changes no server of another cluster. Also:
 
-11. Whatever is restored is stranded by an applied plan, and has the text and origin that it's stranded with. Either the command names it, or one of the logs above has committed it or a stranded copy of it. Restoring it adds just that copy to one log of the current cluster, and changes no disk if it's refused.
-12. Cargo counts as restored only if the leader that's asked has committed a copy at that entry, as waiting only if it has an uncommitted one there, and as not restored only if it has none. The leader that's found for these commands is in the current cluster. That the commands ask that leader, and print its answers, is only tested.
-13. A server is written off only by a `write off` that names it. The coordinator accepts that just if each server named was left behind by an applied plan, and has neither handed in its log nor been written off. It then writes off all of them, and otherwise none, and no crash or later recovery undoes that.
+11. Only cargo that an applied plan stranded is restored, with its text and origin unchanged. Unless the command names it, it or a stranded copy of it was committed. Restoring it adds just that copy to one log of the current cluster, and changes no disk if it's refused.
+12. Cargo counts as restored only if the leader that's asked has committed a copy, as waiting only if it has an uncommitted one, and as not restored only if it has none. That leader is in the current cluster, though one that's cut off may be out of date.
+13. A server is written off only by a `write off` that names it. The coordinator writes off all those named if each was left behind by an applied plan, and has neither handed in its log nor been written off. Otherwise it writes off nobody. No crash or later recovery undoes a write-off.
 14. Writing off changes no server, sends nothing and takes no time.
 
 **Where the proofs stop.**
-- They're about the real servers and coordinator, as driven by src/safety/fleet.stet. That the command's simulator (src/world.stet) drives them in no other way is only tested.
-- They assume that a blank server's name isn't already in its cluster's founding log. That the simulator keeps to this is only tested.
+- They cover each action, and not the whole command around it. That a command is read correctly, takes its action and no other, and prints the answer is only tested. So is all the text of plans, loss reports and events.
+- Rules 1 to 10 and 13 are about the real servers and coordinator, as driven by src/safety/fleet.stet. That the simulator (src/world.stet) drives them in no other way is only tested.
+- They assume that a blank server's name isn't already in the log that its cluster started with. That the simulator keeps to this is only tested.
 - They assume that a node saves each step whole before it sends anything. Damaged disks, torn writes and nodes that lie aren't simulated either.
 - They say what never happens, and cover only the steps that don't panic.
 
-**Only tested,** by examples and by random faults in clusters of one to nine servers, with an auditor that sees every disk (src/world.tests):
+**Also only tested,** by examples and by random faults in clusters of one to nine servers, with an auditor that sees every disk (src/world.tests):
 - That things get done: a leader is elected, survivors get a plan, an interrupted recovery ends, and old members are shut out and hand in their logs.
 - Judging whether the survivors can still elect a leader.
-- That the events which it prints really happened, and that it refuses just the outsiders as voters.
-- That all the stranded cargo is listed, once each, in order and with its strongest verdict, that all of it can be named, and that `restore` skips none that was committed.
+- That the printed events really happened, and that `voters` turns away just the servers of other clusters.
+- That `stranded` lists all the stranded cargo, once each, in order and with the right verdict, that all of it can be named, and that `restore` skips none that was committed.
 - Which refusal is given, and that later ticks treat a copy as a write.
 - That a loss report puts each missing server under the right heading, and that a write-off changes no verdict and no later tick.
-- Reading the script, and the printed text.
 
 ### Finding your way in the proofs
 A claim about one node is beside its code. The rest is in src/safety/, none of which runs in the command.
