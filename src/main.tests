@@ -4,6 +4,7 @@ import server/scenarios { CommandResult, run_command }
 const examples = embed "../examples/"
 const transcripts = embed "../test/expected/"
 const between_plans = embed "../test/between-plans/"
+const membership = embed "../test/membership/"
 const restoring = embed "../test/restoring/"
 const writing_off = embed "../test/writing-off/"
 
@@ -151,6 +152,19 @@ test "a plan names a half-finished membership change" with scenarios {
   expect_story("{flooded}; at a voters a b f; wait; plan", [
     "whose voters are a b f.",
     "f has a half-finished membership change, which the plan drops: from a b c d e to a b f.",
+  ])
+}
+
+test "each transcript of a plan after a change of voters is what its own commands print"
+    with scenarios {
+  expect_transcript(membership[each(0..membership.size)].1.utf8_lossy())
+}
+
+// At these ticks, a has yet to end the change, has told nobody of its end, and has told b.
+test "a change that the next leader finished isn't called half finished" with scenarios {
+  deposed = "servers a b c d e; wait; at a voters b c d; wait {each(7, 9, 11)}; isolate a; wait 200"
+  expect_story("{deposed}; crash b c d e; restart b; heal; plan", [
+    "b c d\n  a had been removed, and the plan makes it a voter again.\n  The best history",
   ])
 }
 
