@@ -2,7 +2,7 @@
 // rules in NOTES.md after each tick.
 import ./briefing
 import ./coordinator { NotAwaited }
-import ./log { Origin }
+import ./log { Membership, Origin }
 import ./loss
 import ./plan { Plan, Report }
 import ./stranded
@@ -104,6 +104,7 @@ fn Audit.check_notice(edit self, told: Notice) {
     // The operator reads these before approving.
     @expect_true_verdicts(proposed)
     @expect_every_log_counts(proposed)
+    @expect_true_remarks(proposed)
   }
 
   :applied(id) = told else return
@@ -463,6 +464,109 @@ test "those losses strand entries of every fate that only an earlier report has"
   audits = List.filled_by(100, seed => lose_survivors_between_plans(7, seed, 10))
   for fate in loss.Fate.all { expect audits.any(audit => audit.dated_fates.has(fate)) }
   expect audits.any(audit => audit.books.size > 2)
+}
+
+// A change of voters is known by the entry that began it, whichever leader ends it.
+data Change { at: Size, first: Entry, is_over: Bool }
+
+fn voter_changes(entries: [Entry]) -> List<Change> {
+  var found = List<Change>()
+  for at, entry in entries {
+    :members(members) = entry.record else continue
+    if found.last()?.is_over == false {
+      found[found.size - 1].is_over = true
+    } else {
+      found.push(Change { at, first: entry, is_over: members is :stable(_) })
+    }
+  }
+
+  found
+}
+
+// The servers that these entries have removed, and haven't begun to add again.
+fn retired_by(entries: [Entry]) -> List<Name> {
+  var retired = List<Name>(), before = Membership.stable([])
+  for entry in entries {
+    :members(after) = entry.record else continue
+    retired = (retired + before.names()).filter(name => not after.names().has(name))
+    before = after
+  }
+
+  retired
+}
+
+// Expects that what a printed plan says of its survivors, below their table, is all that it knows.
+fn Audit.expect_true_remarks(self, proposed: Plan) {
+  known = proposed.history[..proposed.known_committed]
+  var remarks = List<Text>()
+  for survivor in proposed.survivors {
+    latest = voter_changes(survivor.disk.log.entries).last() else continue
+    if not voter_changes(known).has(Change { ..latest, is_over: true }) {
+      remarks.push("{survivor.name} has a half-finished membership change")
+    }
+  }
+
+  for name in proposed.voters() {
+    if retired_by(known).has(name) { remarks.push("{name} had been removed") }
+  }
+
+  text = briefing.describe(proposed, @world.coordinator)
+  lines = text.cut_text("The best history").0.lines()
+  expect lines[proposed.survivors.size + 2..].map(line => copy line.cut(',').0) == remarks
+}
+
+// Changes the voters time after time, often cutting the leader off part of the way through, and
+// draws up plans for a few survivors.
+fn plan_between_changes(size: ClusterSize, seed: Int, drops: Percent) -> Audit {
+  var audit = Audit(size, seed, drops), rng = random.new(seed)
+  for _ in 0..4 {
+    audit.mend()
+    audit.wait(80)
+    members = audit.books.values().last()?.members.keys() else panic("there's always a cluster")
+    leader =
+      members.first_where(name => audit.world.server(name).replica.leader() == name) else continue
+    blank = "s{audit.world.servers.size}"
+    audit.change_voters(leader, rng.sample(members + [blank], 1 + rng.below(5)))
+    audit.wait(rng.below(25))
+    if rng.chance(0.7) { audit.world.isolate([copy leader]) }
+    audit.wait(rng.below(150))
+
+    names = audit.world.servers.keys()
+    audit.world.heal()
+    for name in names { audit.world.crash(name) }
+    for name in rng.sample(names, 1 + rng.below(4)) { audit.world.restart(name) }
+    audit.survey()
+    if rng.chance(0.3) { audit.approve() }
+    audit.wait(20)
+  }
+
+  audit
+}
+
+test "however far a change of voters got, a plan says just what it knows of it" (
+  size: ClusterSize,
+  seed: Int,
+  drops: Drops,
+) {
+  _ = plan_between_changes(size, seed, drops)
+}
+
+test "those plans have survivors that were removed, or missed a change's end, or hold another" {
+  audits = List.filled_by(100, seed => plan_between_changes(5, seed, 10))
+  var removed = 0, missed_ends = 0, rival_ends = 0
+  for drawn in audits.flat_map(audit => audit.books.values().flat_map(books => books.plans)) {
+    known = drawn.history[..drawn.known_committed]
+    for survivor in drawn.survivors {
+      if retired_by(known).has(survivor.name) { removed += 1 }
+      own = survivor.disk.log
+      latest = voter_changes(own.entries).last() else continue
+      if not voter_changes(known).has(Change { ..latest, is_over: true }) { continue }
+      if not latest.is_over { missed_ends += 1 }
+      if not known.starts_with(own.entries[..own.membership_number]) { rival_ends += 1 }
+    }
+  }
+
+  expect removed > 20 and missed_ends > 20 and rival_ends > 0
 }
 
 // One line of a loss report that lists cargo or a copy as stranded.
