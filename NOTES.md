@@ -2,6 +2,7 @@
 
 ## Open questions about the spec
 - Should a write-off settle a verdict? Its ticket says that a written-off server "counts as having reported". Taken for the verdicts too, writing off the last one would turn "may have been committed" into "was never committed", even of cargo that this very server committed, which breaks rule 8. So for now it counts as having reported only for who is awaited, and no verdict changes. If such cargo should be shown as closed, it needs a verdict with other words.
+- Is a change finished for a survivor whose own end of it was overwritten? `servers a b c d e; wait; at a voters b c d; wait 9; isolate a; wait 200; crash b c d e; restart b; heal; plan` (`;` is a new line). The known committed entries lack a's last membership entry, so the ticket's test for leaving out the "half-finished" line isn't met. But they have the start of that change and the next leader's end of it, so the line would break rule 15. For now it's left out, and a's entry is still listed as stranded.
 
 ## Rules that must always hold
 1. Every entry that a survivor knows to be committed is kept, in its place.
@@ -18,9 +19,11 @@
 12. Cargo is called restored only if the current cluster has committed its copy.
 13. Only a server of a replaced cluster is ever written off, and only by a command that names it.
 14. Writing off changes nothing on any server.
+15. A plan never calls a change half finished that it knows to have finished, and names every survivor that it knows to have been removed.
 
 ## Other rules
 - A survivor is any server of the current cluster that answers the survey. Each becomes a voter, even one that was being added or had been removed.
+- The entry that founds a cluster ends any change of voters that its plan dropped, so a later plan that knows of that entry doesn't call the change half finished again.
 - A survivor sheds its old identity as it joins under an approved plan. Every other server stays a member of the old cluster for good.
 - Uncertain entries of the best history are kept, since they may have been acknowledged. The new cluster commits them, and the loss report lists them.
 - A replaced cluster is never recovered again, even if the whole new one is lost. Its members' logs still show in the loss report.

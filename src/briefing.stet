@@ -1,10 +1,10 @@
 // What the operator reads: a plan before approving it, and afterward the loss report and what has
 // been restored.
 import ./coordinator { Coordinator }
-import ./log { Name }
+import ./log { Membership, Name }
 import ./loss { Fate, Finding }
 import ./plan { ClusterId, Plan }
-import ./raft { Disk, Replica }
+import ./raft { Replica }
 import ./stranded { Item, Status }
 import ./wording
 
@@ -19,25 +19,26 @@ pub fn describe(proposed: Plan, coordinator: Coordinator) -> Text {
   text.add("whose voters are {wording.names(proposed.voters())}.\n")
   text.add(wording.columns(rows))
   for survivor in proposed.survivors {
-    if unfinished_change(survivor.disk) is some(change) {
+    if proposed.finds_half_finished(survivor.disk.log) {
+      change = voter_change(survivor.disk.log.membership())
       text.add(
         "{survivor.name} has a half-finished membership change, which the plan drops: {change}.\n"
       )
     }
   }
 
+  for name in proposed.removed_survivors() {
+    text.add("{name} had been removed, and the plan makes it a voter again.\n")
+  }
+
   text.add("The best history is {proposed.source}'s log.\n")
   text + losses(proposed, coordinator)
 }
 
-fn unfinished_change(disk: Disk) -> Text? {
-  match disk.log.membership() {
+fn voter_change(members: Membership) -> Text {
+  match members {
     :joint(from, to) => "from {wording.names(from)} to {wording.names(to)}"
-    :stable(voters) => if disk.is_membership_committed() {
-      none
-    } else {
-      "to {wording.names(voters)}"
-    }
+    :stable(voters) => "to {wording.names(voters)}"
   }
 }
 

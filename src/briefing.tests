@@ -1,5 +1,6 @@
 // The proofs end at what `loss.assess` returns, so these check that it's what the operator reads.
 import ./plan { Report }
+import ./raft { Disk }
 import ./samples { cargo, disk_of_five, report, voters }
 
 fn described(reports: [Report]) -> Text {

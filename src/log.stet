@@ -125,6 +125,10 @@ pub spec fn membership_at(entries: [Entry], size: Int) -> Membership {
   if entries[size - 1].record is :members(found) { found } else { membership_at(entries, size - 1) }
 }
 
+pub spec fn ever_mentions(entries: [Entry], name: Name) -> Bool {
+  any entry in entries { entry.record is :members(members) and members.mentions(name) }
+}
+
 // No entry past the first `size` changes the membership.
 pub spec fn has_no_change_after(entries: [Entry], size: Int) -> Bool {
   every at, entry in entries { at < size or entry.record is not :members(_) }
@@ -154,6 +158,16 @@ pub fn Log.of(take entries: List<Entry>) -> Log {
 
 fn find_membership(entries: [Entry]) -> Size {
   if entries.find_last_where(entry => entry.record is :members(_)) is some(at) { at + 1 } else { 0 }
+}
+
+pub fn last_membership(entries: [Entry]) -> Membership {
+  claim result == membership_at(entries, entries.size)
+
+  for entry in reverse entries {
+    if entry.record is :members(membership) { return membership }
+  }
+
+  :stable([])
 }
 
 pub fn Log.size(self) -> Size { @entries.size }

@@ -1,5 +1,5 @@
 // Draws up a new cluster from what the survivors of a broken one report.
-import ./log { Entry, Log, Name }
+import ./log { Entry, Log, Name, ever_mentions, last_membership, membership_at }
 import ./raft { Disk }
 
 // The first cluster is number 0. A plan has the number of the cluster that it would found, and a
@@ -127,6 +127,54 @@ pub fn Plan.voters(self) -> List<Name> {
   }
 
   @survivors.map(survivor => survivor.name)
+}
+
+fn Plan.known_entries(self) -> [Entry] { @history[..@known_committed] }
+
+// The survivors that its known committed entries once named as voters, and no longer do.
+pub fn Plan.removed_survivors(self) -> List<Name> {
+  claim every name: Name {
+    result.has(name)
+      == (@voters().has(name)
+        and not membership_at(@known_entries(), @known_committed).mentions(name)
+        and ever_mentions(@known_entries(), name))
+  }
+
+  var ever = Set<Name>()
+  for done, entry in @known_entries() {
+    invariant every name: Name {
+      ever.has(name) == ever_mentions(@known_entries()[..done], name)
+    }
+
+    if entry.record is :members(past) { ever.extend(past.names()) }
+  }
+
+  current = last_membership(@known_entries()).names()
+  @voters().filter(name => ever.has(name) and not current.has(name))
+}
+
+// Whether this log's last change of voters is still open, as far as the known committed entries
+// show. The log alone can't tell, since a leader stops writing to a server that it removes.
+pub fn Plan.finds_half_finished(self, log: Log) -> Bool {
+  // It isn't if they have the log's last membership entry, and an end of that change. If the log
+  // has no end of its own, that's the only way.
+  spec at = log.membership_number - 1
+  spec is_seen_through = at >= 0
+    and @known_entries().get(at) == log.entries.get(at)
+    and any end in at..@known_committed { @history[end].record is :members(:stable(_)) }
+  claim if is_seen_through { not result }
+  claim if log.membership() is :joint(_, _) and not is_seen_through { result }
+
+  known = @known_entries()
+  if log.membership_number == 0 { return false }
+  last = log.membership_number - 1
+  if log.membership() is :stable(_) and known.get(last) == log.entries[last] { return false }
+
+  // Go by the entry that began the change, since another leader may have written its end.
+  start =
+    log.entries.find_last_where(entry => entry.record is :members(:joint(_, _))) else return true
+  known.get(start) != log.entries[start]
+    or not known[start + 1..].any(entry => entry.record is :members(:stable(_)))
 }
 
 // The history, and then an entry of the next term whose voters are just the survivors.

@@ -52,3 +52,16 @@ test "a server whose removal is committed isn't the one that they can elect" {
   disk = disk_of_five(1, 2, [voters(1, ["b"])])
   expect draw(1, [report("a", disk), report("b", disk)]) fails :can_elect("b")
 }
+
+test "a change is over once a known committed entry ends it, even by a recovery" {
+  change = Entry { term: 1, record: :members(:joint(["a", "b", "c", "d", "e"], ["a", "x", "y"])) }
+  behind = disk_of_five(1, 1, [change])
+  rival = disk_of_five(2, 1, [Entry { ..change, term: 2 }])
+  committed = each(1..=3)
+  ahead = disk_of_five(3, committed, [change, voters(3, each(["a", "x", "y"], ["a", "d", "e"]))])
+  drawn = draw(1, [report("a", ahead), report("b", behind), report("c", rival)])
+  expect drawn.finds_half_finished(ahead.log) == (committed < 3)
+  expect drawn.finds_half_finished(behind.log) == (committed < 3)
+  expect drawn.finds_half_finished(rival.log)
+  expect drawn.removed_survivors() == if committed < 3 { [] } else { ["b", "c"] }
+}
