@@ -105,6 +105,7 @@ fn Audit.check_notice(edit self, told: Notice) {
     @expect_true_verdicts(proposed)
     @expect_every_log_counts(proposed)
     @expect_true_remarks(proposed)
+    @expect_due_warning(proposed)
   }
 
   :applied(id) = told else return
@@ -515,6 +516,28 @@ fn Audit.expect_true_remarks(self, proposed: Plan) {
   expect lines[proposed.survivors.size + 2..].map(line => copy line.cut(',').0) == remarks
 }
 
+// Going by its own history, the plan would shut out all who vote, or are about to.
+fn leaves_all_voters_behind(proposed: Plan) -> Bool {
+  var current = Set<Name>()
+  for entry in proposed.history {
+    if entry.record is :members(:stable(voters) | :joint(_, voters)) { current = Set.of(voters) }
+  }
+
+  not current.has_any(Set.of(proposed.voters()))
+}
+
+// Expects that just such a plan has a warning, as the last thing that the operator reads of it.
+fn Audit.expect_due_warning(self, proposed: Plan) {
+  cluster = @books.keys().last() else panic("there's always a cluster")
+  warning = briefing.describe(proposed, @world.coordinator).cut_text("\nWarning: ").1
+  if leaves_all_voters_behind(proposed) {
+    expect warning
+      == "no survivor is known to be a current voter, so cluster {cluster} may still be working.\n"
+  } else {
+    expect warning is none
+  }
+}
+
 // Changes the voters time after time, often cutting the leader off part of the way through, and
 // draws up plans for a few survivors.
 fn plan_between_changes(size: ClusterSize, seed: Int, drops: Percent) -> Audit {
@@ -551,10 +574,13 @@ test "however far a change of voters got, a plan says just what it knows of it" 
   _ = plan_between_changes(size, seed, drops)
 }
 
-test "those plans have survivors that were removed, or missed a change's end, or hold another" {
+test "those plans have survivors that don't vote, missed a change's end, or hold another" {
   audits = List.filled_by(100, seed => plan_between_changes(5, seed, 10))
+  plans = audits.flat_map(audit => audit.books.values().flat_map(books => books.plans))
+  expect plans.any(drawn => leaves_all_voters_behind(drawn) and drawn.replaces() > 0)
+
   var removed = 0, missed_ends = 0, rival_ends = 0
-  for drawn in audits.flat_map(audit => audit.books.values().flat_map(books => books.plans)) {
+  for drawn in plans {
     known = drawn.history[..drawn.known_committed]
     for survivor in drawn.survivors {
       if retired_by(known).has(survivor.name) { removed += 1 }
