@@ -32,7 +32,13 @@ pub fn describe(proposed: Plan, coordinator: Coordinator) -> Text {
   }
 
   text.add("The best history is {proposed.source}'s log.\n")
-  text + losses(proposed, coordinator)
+  text.add(losses(proposed, coordinator))
+  if not proposed.has_current_voter() {
+    text.add("Warning: no survivor is known to be a current voter, ")
+    text.add("so cluster {proposed.replaces()} may still be working.\n")
+  }
+
+  text
 }
 
 fn voter_change(members: Membership) -> Text {

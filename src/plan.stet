@@ -177,6 +177,17 @@ pub fn Plan.finds_half_finished(self, log: Log) -> Bool {
     or not known[start + 1..].any(entry => entry.record is :members(:stable(_)))
 }
 
+// Whether a survivor is among the voters that the history ends with, or is moving to.
+pub fn Plan.has_current_voter(self) -> Bool {
+  claim result == any survivor in @survivors {
+    membership_at(@history, @history.size).target().has(survivor.name)
+  }
+
+  match last_membership(@history) {
+    :stable(voters) | :joint(_, voters) => @survivors.any(survivor => voters.has(survivor.name))
+  }
+}
+
 // The history, and then an entry of the next term whose voters are just the survivors.
 pub spec fn Plan.is_founding_log(self, log: [Entry]) -> Bool {
   log.size == @history.size + 1
