@@ -39,3 +39,14 @@
   [410] a hands in its log
   [410] c hands in its log
   [410] b hands in its log
+> report
+  Loss report: cluster 1 replaced cluster 0.
+  Known committed, and kept: none.
+  Uncertain, and kept: none.
+  Stranded, and not kept:
+    entry 1  term 0  (voters: a b c)             was committed  on a b c
+    entry 2  term 1  (a was elected)             was committed  on a b c
+    entry 3  term 1  tea                         was committed  on a b c
+    entry 4  term 1  (voters: a b c -> a b c d)  was committed  on a b c
+    entry 5  term 1  (voters: a b c d)           was committed  on a b c
+  Every server of cluster 0 has reported, so no other entry that it committed is lost.
