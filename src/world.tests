@@ -265,6 +265,28 @@ fn Audit.expect_honest_reports(edit self) {
   }
 
   @expect_no_silent_loss()
+  @expect_true_endings()
+}
+
+// Expects that each line that calls a search over is true when it's read alone, and that every
+// search that's over has one.
+fn Audit.expect_true_endings(self) {
+  office = @world.coordinator
+  var endings = List<Text>()
+  for cluster in @books.keys()[..@books.size - 1] {
+    silent = @world.servers.keys()
+      .filter(name => @home_of(name) == cluster and not office.returned.has(name))
+    if silent.is_empty() {
+      endings.push(
+        "Every server of cluster {cluster} has reported, so no other entry that it committed is lost."
+      )
+    } else if silent.all(name => office.written_off.has(name)) {
+      endings.push("No server of cluster {cluster} is still awaited.")
+    }
+  }
+
+  lines = briefing.loss_report(office).lines().map(line => copy line)
+  expect lines.filter(line => line.contains("has reported") or line.contains("awaited")) == endings
 }
 
 // Expects that all that was ever reported is still kept, or else is listed in some loss report.
