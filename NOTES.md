@@ -48,7 +48,7 @@
 - Cargo that one recovery kept and the next one drops has its origin in the cluster that the later one replaced.
 - A survivor that has yet to join is still in the old cluster, so `stranded` and `restore` tell it that its cluster has been replaced.
 - A written-off server's earlier report still counts, and the coordinator goes on asking for its log.
-- A write-off covers just the servers that it names. If a cut-off old majority then starts a blank server, that one is "Not heard from", even after "No old server is still awaited".
+- A write-off covers just the servers that it names. If a cut-off old majority then starts a blank server, that one is "Not heard from", even after "No server of cluster 0 is still awaited".
 - An unknown server is a mistake even while the coordinator is down. Entry 0, or a cluster that never was, just isn't stranded cargo.
 - A refused request is printed, and the script goes on. A mistake in the script ends the run.
 - Names are ASCII letters, digits, `-` and `_`, and no server may be called `coordinator`.

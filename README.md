@@ -18,7 +18,7 @@ The first ends with its loss report, and then restores the stranded cargo throug
         entry 4  term 1  12 barrels of molasses  was committed  on cairo memphis natchez
         entry 5  term 2  (natchez was elected)   was committed  on cairo memphis natchez
         entry 6  term 2  2 mules                 was committed  on cairo memphis natchez
-      Every old server has reported, so no other committed entry is lost.
+      Every server of cluster 0 has reported, so no other entry that it committed is lost.
     > at dubuque restore
       dubuque takes cluster 0 entry 4 term 1 as entry 7.
       dubuque takes cluster 0 entry 6 term 2 as entry 8.
@@ -81,7 +81,7 @@ It may have moved on since, so it's still named as not heard from, unless it's w
     Written off: b c.
     May have been lost: anything from entry 4 on that only they hold.
 
-Once a is written off too, or hands in its log, the first line goes, and the report ends with `No old server is still awaited.` A written-off server that turns up is shut out like any other. Its log then counts, and it's no longer shown as written off.
+Once a is written off too, or hands in its log, the first line goes, and the report ends with `No server of cluster 0 is still awaited.` A written-off server that turns up is shut out like any other. Its log then counts, and it's no longer shown as written off.
 
 **A write-off changes no verdict.** A written-off server may be the only one that knew of a commit, so an entry that "may have been committed" stays that way, even when nobody is awaited.
 

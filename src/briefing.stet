@@ -67,8 +67,10 @@ fn losses(recovery: Plan, coordinator: Coordinator) -> Text {
   var text = "Known committed, and kept: {known_range}.\n"
   text.add(findings("Uncertain, and kept", found.uncertain, found.as_of))
   text.add(findings("Stranded, and not kept", found.stranded, found.as_of))
+  cluster = recovery.replaces()
   if found.unheard.is_empty() {
-    return text + "Every old server has reported, so no other committed entry is lost.\n"
+    return text
+      + "Every server of cluster {cluster} has reported, so no other entry that it committed is lost.\n"
   }
 
   awaited = found.unheard.filter(name => not coordinator.written_off.has(name))
@@ -76,7 +78,10 @@ fn losses(recovery: Plan, coordinator: Coordinator) -> Text {
   if not awaited.is_empty() { text.add("Not heard from: {wording.names(awaited)}.\n") }
   if not written_off.is_empty() { text.add("Written off: {wording.names(written_off)}.\n") }
   text.add("May have been lost: anything from entry {known + 1} on that only they hold.\n")
-  if awaited.is_empty() { text.add("No old server is still awaited.\n") }
+  if awaited.is_empty() {
+    text.add("No server of cluster {cluster} is still awaited.\n")
+  }
+
   text
 }
 

@@ -220,7 +220,7 @@ test "an uncertain entry is settled when the servers that knew come back" with s
     "entry 4  term 1  rum  may have been committed  on a b",
     "Not heard from: c d e.",
     "entry 4  term 1  rum  was never committed  on a b",
-    "Every old server has reported",
+    "Every server of cluster 0 has reported",
   ])
 }
 
@@ -428,9 +428,9 @@ test "writing off all who knew of a commit doesn't deny it" with scenarios {
       "a commits entry 3 in cluster 0",
       "> write off a b c\n> report",
       "tea  may have been committed  on d e\n",
-      "No old server is still awaited.",
+      "No server of cluster 0 is still awaited.",
       "tea  was committed  on d e a b c\n",
-      "Every old server has reported",
+      "Every server of cluster 0 has reported",
     ],
   )
 }
@@ -442,7 +442,7 @@ test "a write-off lasts through a later recovery, and doesn't disturb its plan" 
       "Refused: no loss report is waiting for b.",
       "plan 2 is applied",
       "none.\n  Written off: c d e.",
-      "No old server is still awaited.\n  Loss report: cluster 2 replaced cluster 1.",
+      "No server of cluster 0 is still awaited.\n  Loss report: cluster 2 replaced cluster 1.",
       "Not heard from: b.\n  May have been lost",
     ],
   )

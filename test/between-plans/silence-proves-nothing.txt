@@ -71,4 +71,4 @@
   Uncertain, and kept: none.
   Stranded, and not kept:
     entry 3  term 1  salt  was never committed  on a
-  Every old server has reported, so no other committed entry is lost.
+  Every server of cluster 0 has reported, so no other entry that it committed is lost.

@@ -82,7 +82,7 @@
     entry 4  term 1  12 barrels of molasses  was committed  on cairo memphis natchez
     entry 5  term 2  (natchez was elected)   was committed  on cairo memphis natchez
     entry 6  term 2  2 mules                 was committed  on cairo memphis natchez
-  Every old server has reported, so no other committed entry is lost.
+  Every server of cluster 0 has reported, so no other entry that it committed is lost.
 
 # The stranded cargo goes back into the log. Asking again after a crash doesn't enter it twice.
 > at dubuque restore

@@ -87,4 +87,4 @@
     entry 3  term 1  tea      was committed  on a b c
     entry 4  term 1  2 mules  was committed  on a b c
     entry 5  term 1  tea      was committed  on a b c
-  Every old server has reported, so no other committed entry is lost.
+  Every server of cluster 0 has reported, so no other entry that it committed is lost.

@@ -97,7 +97,7 @@
     entry 6  term 3  nails                                 was committed  on e f
     entry 7  term 3  rum (from cluster 0 entry 4 term 1)   was committed  on e f
     entry 8  term 3  salt (from cluster 0 entry 5 term 1)  was committed  on e f
-  Every old server has reported, so no other committed entry is lost.
+  Every server of cluster 1 has reported, so no other entry that it committed is lost.
 > at g stranded
   cluster 0  entry 3  term 1  tea    was committed  restored as entry 5
   cluster 0  entry 4  term 1  rum    was committed  not restored

@@ -53,7 +53,7 @@
     entry 3  term 1  tea  was committed  on d (as of plan 1)
   Written off: a b c d.
   May have been lost: anything from entry 3 on that only they hold.
-  No old server is still awaited.
+  No server of cluster 0 is still awaited.
 > at e stranded
   cluster 0  entry 3  term 1  tea  was committed  not restored
   Restored: 0. Waiting: 0. Not restored: 1.

@@ -48,4 +48,4 @@
   Stranded, and not kept: none.
   Written off: a b c.
   May have been lost: anything from entry 4 on that only they hold.
-  No old server is still awaited.
+  No server of cluster 0 is still awaited.

@@ -39,7 +39,7 @@
   Stranded, and not kept: none.
   Written off: a b c.
   May have been lost: anything from entry 3 on that only they hold.
-  No old server is still awaited.
+  No server of cluster 0 is still awaited.
 > restart b
 > wait
   [403] b is shut out
@@ -52,7 +52,7 @@
     entry 3  term 1  rum  was committed  on b
   Written off: a c.
   May have been lost: anything from entry 3 on that only they hold.
-  No old server is still awaited.
+  No server of cluster 0 is still awaited.
 > at d restore
   d takes cluster 0 entry 3 term 1 as entry 5.
   Restored: 0. Waiting: 1. Not restored: 0.
@@ -73,4 +73,4 @@
   Uncertain, and kept: none.
   Stranded, and not kept:
     entry 3  term 1  rum  was committed  on a b c
-  Every old server has reported, so no other committed entry is lost.
+  Every server of cluster 0 has reported, so no other entry that it committed is lost.

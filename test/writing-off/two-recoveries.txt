@@ -64,4 +64,4 @@
   Stranded, and not kept: none.
   Written off: d.
   May have been lost: anything from entry 6 on that only they hold.
-  No old server is still awaited.
+  No server of cluster 1 is still awaited.
