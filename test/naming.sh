@@ -1,6 +1,7 @@
 #!/bin/sh
-# Names 200,000 pieces of cargo in a row with the built program, $PROGRAM. A run takes seconds, or
-# minutes if each name searches a log.
+# Names 200,000 pieces of cargo in a row with the built program, $PROGRAM, for each kind of name and
+# each answer, before and after later recoveries. A run takes seconds, or minutes if each name
+# searches a log.
 set -eu
 n=200000
 
@@ -9,6 +10,9 @@ write_all() { seq -f 'at a write crate %.0f' $n; }
 
 # name_all SERVER CLUSTER FIRST_ENTRY TERM
 name_all() { seq -f "at $1 restore cluster $2 entry %.0f term $4" "$3" $(($3 + n - 1)); }
+
+# recover_again SERVER PLAN breaks a cluster of one by adding a server that's lost at once.
+recover_again() { say "wait;at $1 voters $1 x$2;crash x$2;plan;approve $2;wait 200"; }
 
 # expect_answers TITLE TAKEN HAD_ALREADY NOT_STRANDED runs the file `in`, and counts whole rounds of
 # names.
@@ -25,10 +29,25 @@ expect_answers() {
   say 'servers a b c d e;wait'
   write_all
   say 'wait 8000;crash a b c;plan;approve 1;wait'
+  name_all e 0 3 1
   say 'crash d;plan;approve 2;wait'
   name_all e 0 3 1
+  recover_again e 3
+  name_all e 1 3 1
 } > in
-expect_answers 'cargo that was kept' 0 0 1
+expect_answers 'cargo that was kept' 0 0 3
+
+{
+  say 'servers a b c;wait;isolate a b'
+  write_all
+  say 'wait 8000;plan;approve 1;wait 200;heal;wait'
+  recover_again c 2
+  name_all c 0 3 1
+  recover_again c 3
+  name_all c 0 3 1
+  name_all c 0 3 2 | sed 'a wait 1'
+} > in
+expect_answers 'stranded cargo, whose copies are kept' 1 1 1
 
 # Only a's earlier report has the cargo, and a then hands in a log without it.
 {
@@ -39,5 +58,9 @@ expect_answers 'cargo that was kept' 0 0 1
   say 'restart b c d e;wait;restart a;wait;heal;wait;crash g;wait'
   say 'restart f;plan;approve 3;wait;restart g;wait'
   name_all f 0 3 1
+  recover_again f 4
+  name_all f 0 3 1
+  name_all f 2 5 3
+  name_all f 0 3 7
 } > in
-expect_answers 'cargo whose copies alone are stranded' 2 0 0
+expect_answers 'cargo whose copies alone are stranded' 2 2 1
