@@ -20,6 +20,7 @@
 13. Only a server of a replaced cluster is ever written off, and only by a command that names it.
 14. Writing off changes nothing on any server.
 15. A plan never calls a change half finished that it knows to have finished, and names every survivor that it knows to have been removed.
+16. Naming 200,000 pieces of cargo in a row takes seconds, whether they're taken or refused, after later recoveries too.
 
 ## Other rules
 - A survivor is any server of the current cluster that answers the survey. Each becomes a voter, even one that was being added or had been removed.

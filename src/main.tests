@@ -399,6 +399,19 @@ test "cargo that's no longer listed can't be named, until its copy is stranded" 
   ])
 }
 
+test "a name that was refused is taken as soon as a plan or a log strands its copy" with scenarios {
+  reported = "servers a b c d e f g; wait; crash b c d e f g; at a write tea; plan; crash a; wait"
+  naming = "restore cluster 0 entry 3 term 1"
+  copied = "restart f g; plan; approve 2; wait 200; isolate a b c d e; crash f; at g {naming}"
+  overwritten = "restart b c d e; wait; restart a; wait; heal; wait"
+  by_plan = "at g {naming}; plan; crash g; wait; restart f; plan; approve 4; wait"
+  by_log = "crash g; wait; restart f; plan; approve 3; wait; at f {naming}; restart g; wait"
+  expect_story("{reported}; {copied}; {overwritten}; {each(by_plan, by_log)}; at f {naming}", [
+    "Refused: cluster 0 entry 3 term 1 isn't stranded cargo.",
+    "f takes cluster 0 entry 3 term 1 as entry 7.",
+  ])
+}
+
 test "a malformed restore or an unknown server is a mistake, before any refusal" with scenarios {
   request = each("stranded", "restore", "restore cluster 0 entry 3 term 1")
   with_tool(() => {

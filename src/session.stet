@@ -4,7 +4,7 @@ import ./coordinator { NotAwaited, NotProposed }
 import ./log { Cargo, Name, Origin }
 import ./raft
 import ./script { Command, Mistake }
-import ./stranded
+import ./stranded { Finder }
 import ./wire { coordinator_name }
 import ./wording
 import ./world { Conditions, Obstacle, World }
@@ -12,7 +12,7 @@ import ./world { Conditions, Obstacle, World }
 // A decision may never come, so `wait until decided` gives up after this long.
 const decision_ticks = 500
 
-pub type Session { conditions: Conditions, world: World? = none }
+pub type Session { conditions: Conditions, world: World? = none, finder: Finder = Finder() }
 
 pub fn Session.new(conditions: Conditions) -> Session { Session { conditions } }
 
@@ -36,7 +36,7 @@ pub fn Session.run(edit self, command: Command) -> Text {
   }
 
   if edit @world is some(scene) {
-    answer = obey(edit scene, command) catch refusal {
+    answer = obey(edit scene, edit @finder, command) catch refusal {
       match refusal {
         Mistake(mistake) => fail mistake
         Obstacle(reason) => refused(wording.obstacle(reason))
@@ -60,7 +60,7 @@ pub fn Session.run(edit self, command: Command) -> Text {
 
 fn refused(reason: Str) -> Text { "  Refused: {reason}.\n" }
 
-fn obey(edit scene: World, command: Command) -> Text {
+fn obey(edit scene: World, edit finder: Finder, command: Command) -> Text {
   claim if command is :write_off(_) { identical(scene.servers, old scene.servers) }
 
   match command {
@@ -82,7 +82,8 @@ fn obey(edit scene: World, command: Command) -> Text {
       return briefing.stranded_listing(stranded.list(scene.coordinator), leader)
     }
     :restore_committed(via) => return restore_committed(edit scene, known(scene, via))
-    :restore_named(via, place) => return restore_named(edit scene, known(scene, via), place)
+    :restore_named(via, place) =>
+      return restore_named(edit scene, edit finder, known(scene, via), place)
     :wait(ticks) => for _ in 0..ticks { scene.tick() }
     :wait_until_decided => return wait_until_decided(edit scene)
     :plan => return draw_up(edit scene)
@@ -122,9 +123,9 @@ fn restore_committed(edit scene: World, via: Name) -> Text {
   text + briefing.totals(items, scene.server(leader).replica)
 }
 
-fn restore_named(edit scene: World, via: Name, place: Origin) -> Text {
+fn restore_named(edit scene: World, edit finder: Finder, via: Name, place: Origin) -> Text {
   _ = scene.current_leader_via(via)  // Its refusals come first.
-  cargo = stranded.find(place, scene.coordinator)
+  cargo = finder.find(place, scene.coordinator)
     else return refused("{wording.origin(place)} isn't stranded cargo")
   restore(edit scene, via, cargo)
 }

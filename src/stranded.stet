@@ -77,32 +77,35 @@ pub fn list(coordinator: Coordinator) -> List<Item> {
   items.values().sorted_by(item => item.cargo.origin)
 }
 
-// Returns the stranded cargo that has this origin, or has a stranded copy in this place. It doesn't
-// use `list`, since an operator may have to name every entry of a long log in turn.
-pub fn find(place: Origin, coordinator: Coordinator) -> Cargo? {
+// Finds stranded cargo by name without searching a log each time, since an operator may have to
+// name every entry of a long log in turn.
+pub type Finder {
+  copies: Map<Origin, Origin> = Map(),  // the place of a stranded copy, for each origin with one
+  // How many plans had been applied and logs handed in when `copies` was made. Both only grow, and
+  // nothing else changes what's stranded.
+  as_of: (Size, Size) = (0, 0),
+}
+
+pub fn Finder.new() -> Finder { Finder {} }
+
+// Returns the stranded cargo that has this origin, or has a stranded copy in this place.
+pub fn Finder.find(edit self, place: Origin, coordinator: Coordinator) -> Cargo? {
   claim if result is some(cargo) {
     is_stranded(cargo, coordinator) and is_named_by(cargo, place, coordinator)
   }
 
-  for recovery in coordinator.applied {
-    if recovery.replaces() == place.cluster
-        and find_in_place(place, recovery, coordinator) is some(cargo) {
-      return cargo
-    }
-  }
+  if find_in_place(place, coordinator) is some(cargo) { return cargo }
 
   // A copy may be stranded when its original no longer is, if only an earlier report had that.
-  for recovery in coordinator.applied {
-    if recovery.replaces() > place.cluster
-        and find_copy(place, recovery, coordinator) is some(cargo) {
-      return cargo
-    }
-  }
-
-  none
+  as_of = (coordinator.applied.size, coordinator.returned.size)
+  if @as_of != as_of { self = Finder { copies: locate_copies(coordinator), as_of } }
+  found = find_in_place(try @copies.get(place), coordinator)
+  if found?.origin != place { panic("`copies` has only the places of stranded copies") }
+  found
 }
 
-fn find_in_place(place: Origin, recovery: Plan, coordinator: Coordinator) -> Cargo? {
+fn find_in_place(place: Origin, coordinator: Coordinator) -> Cargo? {
+  recovery = try coordinator.applied.first_where(past => past.replaces() == place.cluster)
   at = place.number - 1
   for entries in loss.witnessed_logs(recovery, coordinator) {
     entry = entries.get(at) else continue
@@ -113,15 +116,20 @@ fn find_in_place(place: Origin, recovery: Plan, coordinator: Coordinator) -> Car
   none
 }
 
-fn find_copy(origin: Origin, recovery: Plan, coordinator: Coordinator) -> Cargo? {
-  for entries in loss.witnessed_logs(recovery, coordinator) {
-    for at, entry in entries {
-      :copy_of(cargo) = entry.record else continue
-      if cargo.origin == origin and recovery.history.get(at) != entry { return cargo }
+fn locate_copies(coordinator: Coordinator) -> Map<Origin, Origin> {
+  var places = Map<Origin, Origin>()
+  for recovery in coordinator.applied {
+    cluster = recovery.replaces()
+    for entries in loss.witnessed_logs(recovery, coordinator) {
+      for at, entry in entries {
+        if entry.record is :copy_of(cargo) and recovery.history.get(at) != entry {
+          places[cargo.origin] = Origin { cluster, number: at + 1, term: entry.term }
+        }
+      }
     }
   }
 
-  none
+  places
 }
 
 // The cargo in an entry that's stranded in this place. Elections and voter changes have none.

@@ -31,6 +31,7 @@ type Audit {
   dated_fates: Set<loss.Fate> = Set(),  // of the stranded entries that only earlier reports have
   writes: Int = 0,
   restores: Map<Origin, Int> = Map(),  // how often a leader took a copy of each cargo
+  finder: stranded.Finder = stranded.Finder(),
 }
 
 fn Audit.new(size: ClusterSize, seed: Int, drops: Percent) -> Audit {
@@ -639,7 +640,7 @@ fn Audit.sightings(self) -> List<Sighting> {
 }
 
 // Expects that just the loss reports' cargo is listed, and that nothing else can be named.
-fn Audit.expect_reported_cargo(self) {
+fn Audit.expect_reported_cargo(edit self) {
   office = @world.coordinator
   seen = @sightings()
   items = stranded.list(office)
@@ -651,9 +652,9 @@ fn Audit.expect_reported_cargo(self) {
   for item in items {
     lines = seen.filter(line => line.cargo.origin == item.cargo.origin)
     expect item.fate == strongest_first.first_where(fate => lines.any(line => line.fate == fate))
-    expect stranded.find(item.cargo.origin, office) == item.cargo
+    expect @finder.find(item.cargo.origin, office) == item.cargo
     for line in lines {
-      expect line.cargo == item.cargo and stranded.find(line.place, office) == item.cargo
+      expect line.cargo == item.cargo and @finder.find(line.place, office) == item.cargo
     }
   }
 
@@ -661,11 +662,20 @@ fn Audit.expect_reported_cargo(self) {
     for at, entry in server.replica.disk.log.entries {
       for cluster in @books.keys() {
         place = Origin { cluster, number: at + 1, term: entry.term }
-        expect (stranded.find(place, office) is not none)
+        expect (@finder.find(place, office) is not none)
           == seen.any(line => line.place == place or line.cargo.origin == place)
       }
     }
   }
+}
+
+// Expects that what the finder remembers from earlier names is just what it would work out now.
+fn Audit.expect_fresh_finder(edit self) {
+  nowhere = Origin { cluster: 0, number: 0, term: 0 }
+  var fresh = stranded.Finder()
+  expect fresh.find(nowhere, @world.coordinator) is none
+  expect @finder.find(nowhere, @world.coordinator) is none
+  expect @finder == fresh
 }
 
 // Each write has a text of its own, so this would see a shipment that's entered twice even if its
@@ -701,6 +711,7 @@ fn Audit.restore_some(edit self, edit rng: random.Rng) {
   }
 
   @expect_each_shipment_once()
+  @expect_fresh_finder()
 }
 
 // Time after time, cuts off a majority that goes on taking cargo and copies, and replaces it.
