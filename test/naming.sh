@@ -64,3 +64,11 @@ expect_answers 'stranded cargo, whose copies are kept' 1 1 1
   name_all f 0 3 7
 } > in
 expect_answers 'cargo whose copies alone are stranded' 2 2 1
+
+servers_up_to() { seq -s ' ' -f 's%.0f' "$1"; }
+{
+  say "servers $(servers_up_to 701);crash $(servers_up_to 351);plan;approve 1;wait 20"
+  say "crash $(servers_up_to 700);plan;approve 2;wait"
+  name_all s701 0 3 1
+} > in
+expect_answers 'a wide cluster' 0 0 1
