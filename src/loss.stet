@@ -276,7 +276,7 @@ pub fn witnessed_logs(recovery: Plan, coordinator: Coordinator) -> List<[Entry]>
     if earlier.id == recovery.replaces() { logs.push(earlier.history) }
   }
 
-  voters = recovery.voters()
+  voters = Set.of(recovery.voters())
   for name, cluster in coordinator.roster {
     if cluster != recovery.replaces() or voters.has(name) { continue }
     if coordinator.returned.get(name) is some(report) {
