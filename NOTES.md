@@ -1,7 +1,6 @@
 # Notes
 
 ## Open questions about the spec
-- Should a write-off settle a verdict? Its ticket says that a written-off server "counts as having reported". Taken for the verdicts too, writing off the last one would turn "may have been committed" into "was never committed", even of cargo that this very server committed, which breaks rule 8. So for now it counts as having reported only for who is awaited, and no verdict changes. If such cargo should be shown as closed, it needs a verdict with other words.
 - Is a change finished for a survivor whose own end of it was overwritten? `servers a b c d e; wait; at a voters b c d; wait 9; isolate a; wait 200; crash b c d e; restart b; heal; plan` (`;` is a new line). The known committed entries lack a's last membership entry, so the ticket's test for leaving out the "half-finished" line isn't met. But they have the start of that change and the next leader's end of it, so the line would break rule 15. For now it's left out, and a's entry is still listed as stranded.
 
 ## Rules that must always hold

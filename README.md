@@ -60,6 +60,10 @@ With no file it reads standard input a line at a time, so you can read a plan be
 
 **`approve` shuts out any server that has come back since the plan was drawn up,** for good. Run `plan` again first to take it in. If so many are back that they can elect a leader, that cancels the old plan and draws up no new one.
 
+**Heavy packet loss can make a healthy cluster look broken,** so run `plan` again before approving.
+
+A later `isolate` can rejoin servers that an earlier one parted: after `isolate a` and then `isolate a b`, a reaches b again. Control characters in cargo, tabs included, are shown as `�`.
+
 ## How a recovery works
 1. The coordinator collects each survivor's term, vote, log and commit point. The best history is the most up-to-date log that has everything known to be committed (src/plan.stet).
 2. After approval, it asks each survivor to hold still. One that differs from its report refuses, which ends the plan (src/server.stet).
@@ -89,6 +93,8 @@ The command is refused, and writes off nobody, if the coordinator is down, or el
 
 ## Restoring stranded cargo
 Cargo that the loss reports list as stranded is known by its *origin*: the replaced cluster, with the entry's number and term there. A copy carries that origin in the log, so it's always safe to run `restore` again (src/stranded.stet). Cargo that you retype with `write` isn't a copy, and doesn't count as restored.
+
+**A leader that's cut off may call restored cargo "not restored",** so use `restore`, and don't retype it.
 
 A copy is "waiting" until the leader has committed it, and then "restored". Like any write, a waiting copy may be overwritten by a later leader, so `wait` and `restore` again until none is waiting. It also changes a survivor, so a plan that was drawn up before it is refused.
 
