@@ -64,13 +64,24 @@ With no file it reads standard input a line at a time, so you can read a plan be
 
 A later `isolate` can rejoin servers that an earlier one parted: after `isolate a` and then `isolate a b`, a reaches b again. Control characters in cargo, tabs included, are shown as `�`.
 
+## Reading a plan
+Every survivor becomes a voter, so look for these lines before you approve.
+
+| Line | When it's printed |
+|-|-|
+| `b has a half-finished membership change, which the plan drops: ...` | The plan's known committed entries don't show that the last change of voters in b's log has ended. |
+| `b had been removed, and the plan makes it a voter again.` | Some known committed membership entry names b, and the last of them doesn't, on either side of any arrow. |
+| `Warning: no survivor is known to be a current voter, so cluster 0 may still be working.` | No survivor is among the voters of the best history's last membership entry, or those after its arrow. A blank log has none. The plan can still be approved. |
+
+A plan knows only what its survivors do. If none of them heard of a change of voters, it says nothing of that change, so a plan with no warning can still replace a working cluster.
+
 ## How a recovery works
 1. The coordinator collects each survivor's term, vote, log and commit point. The best history is the most up-to-date log that has everything known to be committed (src/plan.stet).
 2. After approval, it asks each survivor to hold still. One that differs from its report refuses, which ends the plan (src/server.stet).
 3. When all are holding, it saves its decision and tells them to join. A held server keeps asking for the outcome, so a crash only delays it (src/coordinator.stet).
 4. Raft's messages carry their cluster's number. A server of an older cluster is told that it's shut out, and hands in its log for the report (src/loss.stet).
 
-Each recovery has a loss report of its own. If a later one drops entries that an earlier one kept, because no survivor had copied them yet, it lists them as stranded `on coordinator`.
+Each recovery has a loss report of its own, which speaks only for the cluster that it replaced. If a later one drops entries that an earlier one kept, because no survivor had copied them yet, it lists them as stranded `on coordinator`.
 
 If a plan is canceled or refused, and one of its survivors is lost before the next, what that server reported still counts as evidence for that cluster. Its entries that aren't kept are listed, and its commits count toward every verdict:
 
@@ -137,11 +148,18 @@ Each verdict in a plan or a loss report is proved to rest on what the coordinato
 13. A server is written off only by a `write off` that names it. The coordinator writes off all those named if each was left behind by an applied plan, and has neither handed in its log nor been written off. Otherwise it writes off nobody. No crash or later recovery undoes a write-off.
 14. Writing off changes no server, sends nothing and takes no time.
 
+**Proved of what a plan points out.**
+
+15. The survivors that it finds removed are just those that "Reading a plan" describes. It never finds a survivor's change half finished if its known committed entries have that survivor's last membership entry and the end of that change. Otherwise it always does, if that entry has an arrow. What it finds of any other last entry is only tested.
+
+It also finds that the warning is due just when "Reading a plan" says so.
+
 **Where the proofs stop.**
 - They cover each action, and not the whole command around it. That a command is read correctly, takes its action and no other, and prints the answer is only tested. So is all the text of plans, loss reports and events.
 - Rules 1 to 10 and 13 are about the real servers and coordinator, as driven by src/safety/fleet.stet. That the simulator (src/world.stet) drives them in no other way is only tested.
 - They assume that a blank server's name isn't already in the log that its cluster started with. That the simulator keeps to this is only tested.
 - They assume that a node saves each step whole before it sends anything. Damaged disks, torn writes and nodes that lie aren't simulated either.
+- When cargo is found by way of a stranded copy, that the copy has the named origin is checked on every call.
 - They say what never happens, and cover only the steps that don't panic.
 
 **Also only tested,** by examples and by random faults in clusters of one to nine servers, with an auditor that sees every disk (src/world.tests):
@@ -151,6 +169,9 @@ Each verdict in a plan or a loss report is proved to rest on what the coordinato
 - That `stranded` lists all the stranded cargo, once each, in order and with the right verdict, that all of it can be named, and that `restore` skips none that was committed.
 - Which refusal is given, and that later ticks treat a copy as a write.
 - That a loss report puts each missing server under the right heading, and that a write-off changes no verdict and no later tick.
+- That a report calls a cluster's search over just when it is.
+
+Rule 16, that naming 200,000 pieces of cargo takes seconds, is only timed, by test/naming.sh.
 
 ### Finding your way in the proofs
 A claim about one node is beside its code. The rest is in src/safety/, none of which runs in the command.
