@@ -1,8 +1,5 @@
 # Notes
 
-## Open questions about the spec
-- Is a change finished for a survivor whose own end of it was overwritten? `servers a b c d e; wait; at a voters b c d; wait 9; isolate a; wait 200; crash b c d e; restart b; heal; plan` (`;` is a new line). The known committed entries lack a's last membership entry, so the ticket's test for leaving out the "half-finished" line isn't met. But they have the start of that change and the next leader's end of it, so the line would break rule 15. For now it's left out, and a's entry is still listed as stranded.
-
 ## Rules that must always hold
 1. Every entry that a survivor knows to be committed is kept, in its place.
 2. Nothing is applied until the operator has approved that very plan.
@@ -23,7 +20,7 @@
 
 ## Other rules
 - A survivor is any server of the current cluster that answers the survey. Each becomes a voter, even one that was being added or had been removed.
-- The entry that founds a cluster ends any change of voters that its plan dropped, so a later plan that knows of that entry doesn't call the change half finished again.
+- A change of voters is known by the entry that began it, and is finished once a known committed entry ends it, whichever leader or recovery wrote that entry.
 - A survivor sheds its old identity as it joins under an approved plan. Every other server stays a member of the old cluster for good.
 - Uncertain entries of the best history are kept, since they may have been acknowledged. The new cluster commits them, and the loss report lists them.
 - A replaced cluster is never recovered again, even if the whole new one is lost. Its members' logs still show in the loss report.
