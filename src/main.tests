@@ -1,12 +1,9 @@
 // These tests run the real main on a simulated machine.
 import server/scenarios { CommandResult, run_command }
 
-const examples = embed "../examples/"
-const transcripts = embed "../test/expected/"
-const between_plans = embed "../test/between-plans/"
-const membership = embed "../test/membership/"
-const restoring = embed "../test/restoring/"
-const writing_off = embed "../test/writing-off/"
+const examples: [(Str, Str)] = embed "../examples/"
+const example_outputs: [(Str, Str)] = embed "../test/expected/"
+const transcripts: [(Str, Str)] = embed "../test/transcripts/"
 
 fn with_tool(scene: fn()) { scenarios.run(main, autostart: false, files: [], scene) }
 
@@ -32,8 +29,12 @@ fn expect_story(commands: Str, pieces: [Str], options: Str = "") {
   })
 }
 
-// Expects that a transcript's own commands print just that transcript.
-fn expect_transcript(transcript: Str) {
+fn contents_of(files: [(Str, Str)], name: Str) -> Str {
+  files.first_where(file => file.0 == name)?.1 else panic("there's no file named {name}")
+}
+
+test "each transcript is what its own commands print" with scenarios {
+  transcript = contents_of(transcripts, each(transcripts.map(file => file.0)))
   commands = transcript.lines().filter_map(line => line.strip_prefix("> ")).join("\n")
   with_tool(() => {
     expect run_command("", input: commands) == CommandResult { stdout: transcript }
@@ -155,11 +156,6 @@ test "a plan names a half-finished membership change" with scenarios {
   ])
 }
 
-test "each transcript of a plan after a change of voters is what its own commands print"
-    with scenarios {
-  expect_transcript(membership[each(0..membership.size)].1.utf8_lossy())
-}
-
 // At these ticks, a has yet to end the change, has told nobody of its end, and has told b.
 test "a change that the next leader finished isn't called half finished" with scenarios {
   deposed = "servers a b c d e; wait; at a voters b c d; wait {each(7, 9, 11)}; isolate a; wait 200"
@@ -207,11 +203,10 @@ test "the new cluster shuts old members out without the coordinator's help" with
 }
 
 test "each example prints its transcript" with scenarios {
-  (name, commands) = examples[each(0..examples.size)]
-  (_, transcript) = transcripts.first_where(file => file.0 == name) else panic("{name} has none")
+  name = each(examples.map(file => file.0))
   with_tool(() => {
-    expect run_command("", input: commands.utf8_lossy())
-      == CommandResult { stdout: transcript.utf8_lossy() }
+    expect run_command("", input: contents_of(examples, name))
+      == CommandResult { stdout: contents_of(example_outputs, name) }
   })
 }
 
@@ -265,11 +260,6 @@ test "the cargo of a survivor that's lost between two plans is listed, before ap
     lost,
     "Not heard from: a b c d.",
   ])
-}
-
-test "each transcript of a recovery with several plans is what its own commands print"
-    with scenarios {
-  expect_transcript(between_plans[each(0..between_plans.size)].1.utf8_lossy())
 }
 
 test "a survey that finds no plan neither adds a report nor replaces one" with scenarios {
@@ -339,10 +329,6 @@ test "a request about stranded cargo gets the first refusal that applies" with s
     "{split}; wait until decided; at d {request}",
     "Refused: d's cluster has been replaced.",
   )
-}
-
-test "each transcript of a restore is what its own commands print" with scenarios {
-  expect_transcript(restoring[each(0..restoring.size)].1.utf8_lossy())
 }
 
 const tea_stranded = "{split}; wait 200; heal; wait"
@@ -427,10 +413,6 @@ test "a malformed restore or an unknown server is a mistake, before any refusal"
         stderr: "salvage: line 3: can't understand 'at a restore cluster 0 entry 3'\n",
       }
   })
-}
-
-test "each transcript of a write-off is what its own commands print" with scenarios {
-  expect_transcript(writing_off[each(0..writing_off.size)].1.utf8_lossy())
 }
 
 test "writing off all who knew of a commit doesn't deny it" with scenarios {
