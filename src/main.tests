@@ -1,9 +1,11 @@
 // These tests run the real main on a simulated machine.
-import server/scenarios { CommandResult, run_command }
+import server/scenarios { CommandResult, run_command, write_file }
 
 const examples: [(Str, Str)] = embed "../examples/"
 const example_outputs: [(Str, Str)] = embed "../test/expected/"
 const transcripts: [(Str, Str)] = embed "../test/transcripts/"
+const drill: Str = embed "../test/options/drill.txt"
+const drill_output: Str = embed "../test/options/drill-output.txt"
 
 fn with_tool(scene: fn()) { scenarios.run(main, autostart: false, files: [], scene) }
 
@@ -482,9 +484,23 @@ test "a mistake stops the script, and says where" with scenarios {
     expect run_command("", input: "wait").stderr
       == "salvage: line 1: begin with 'servers NAME...'\n"
     expect run_command("", input: "servers a b\nservers c").exit_code == 1
+  })
+}
+
+test "a script file runs with its options, and keeps its comments and blank lines" with scenarios {
+  with_tool(() => {
+    write_file("drill.txt", drill)
+    expect run_command("drill.txt --seed 7 --loss 10") == CommandResult { stdout: drill_output }
+  })
+}
+
+test "a wrong option or a missing file runs nothing" with scenarios {
+  with_tool(() => {
     expect run_command("--loss 101").exit_code == 2
-    expect run_command("x")
-      == CommandResult { exit_code: 2, stderr: "salvage: \"x\": no such file or folder\n" }
+    expect run_command("missing.txt") == CommandResult {
+      exit_code: 2,
+      stderr: "salvage: \"missing.txt\": no such file or folder\n",
+    }
   })
 }
 
@@ -493,4 +509,26 @@ test "control characters in cargo don't reach the terminal" with scenarios {
     shown = run_command("", input: "servers a\nwait\nat a write \u{1b}[2Jtea\nlog a").stdout
     expect shown.count("[2Jtea") == 2 and not shown.contains("\u{1b}")
   })
+}
+
+test "a tab in cargo is replaced, and long cargo is printed whole but out of line" with scenarios {
+  long = "x".repeat(101)
+  expect_ending(
+    "servers a; wait; at a write tea\tchest; at a write {long}; log a",
+    """
+      > servers a
+      > wait
+        [0] a leads cluster 0 in term 1
+        [5] a commits entry 2 in cluster 0
+      > at a write tea\u{fffd}chest
+        a takes it as entry 3.
+      > at a write {long}
+        a takes it as entry 4.
+      > log a
+        entry 1  term 0  (voters: a)      committed
+        entry 2  term 1  (a was elected)  committed
+        entry 3  term 1  tea\u{fffd}chest        uncertain
+        entry 4  term 1  {long}  uncertain
+      """,
+  )
 }

@@ -1,0 +1,43 @@
+# A drill.
+> servers a b c
+> wait 300
+  [9] a leads cluster 0 in term 1
+  [13] a commits entry 2 in cluster 0
+
+> isolate a b
+> at a write tea
+  a takes it as entry 3.
+> wait 300
+  [308] a commits entry 3 in cluster 0
+> plan
+  [700] plan 1 is drawn up
+  Plan 1: replace cluster 0 with cluster 1, whose voters are c.
+    survivor  term  entries  committed  voters
+    c         1     2        2          a b c
+  The best history is c's log.
+  Known committed, and kept: entries 1 to 2.
+  Uncertain, and kept: none.
+  Stranded, and not kept: none.
+  Not heard from: a b.
+  May have been lost: anything from entry 3 on that only they hold.
+  To go ahead: approve 1
+> approve 1
+> wait
+  [707] c holds still for plan 1
+  [710] plan 1 is applied
+  [714] c joins cluster 1
+  [762] c leads cluster 1 in term 3
+  [767] c commits entry 4 in cluster 1
+> heal
+> wait
+  [808] a is shut out
+  [808] b is shut out
+  [809] a hands in its log
+  [810] b hands in its log
+> report
+  Loss report: cluster 1 replaced cluster 0.
+  Known committed, and kept: entries 1 to 2.
+  Uncertain, and kept: none.
+  Stranded, and not kept:
+    entry 3  term 1  tea  was committed  on a b
+  Every server of cluster 0 has reported, so no other entry that it committed is lost.
