@@ -42,6 +42,17 @@ fn Audit.new(size: ClusterSize, seed: Int, drops: Percent) -> Audit {
   Audit { world, size, books: Map.of_pairs([(ClusterId(0), Books { members: Set.of(names) })]) }
 }
 
+fn Audit.books_of(self, cluster: ClusterId) -> edit Books {
+  @books.get(cluster) else panic("every cluster has books")
+}
+
+// This goes by the auditor's own books, and not by what the coordinator says.
+fn Audit.current_cluster(self) -> ClusterId {
+  @books.keys().last() else panic("there's always a cluster")
+}
+
+fn Audit.current_books(self) -> read Books { @books_of(@current_cluster()) }
+
 fn Audit.wait(edit self, ticks: Int) {
   for _ in 0..ticks {
     @world.tick()
@@ -74,13 +85,13 @@ fn Books.check(edit self, server: Server) {
 fn Audit.check_event(edit self, event: Event) {
   match event {
     :elected(leader, cluster, term) => {
-      edit books = @books.get(cluster) else panic("every cluster has books")
+      edit books = @books_of(cluster)
       expect books.leaders.get_or_insert(term, leader) == leader
     }
     // A leader commits only up to an entry that it took itself.
     :committed(leader, cluster, _, last) => {
       entry = @world.server(leader).replica.disk.committed_entries()[last - 1]
-      expect @books.get(cluster)?.leaders.get(entry.term) == leader
+      expect @books_of(cluster).leaders.get(entry.term) == leader
     }
     :held(_, id) => expect @approved.has(id)
     :released(name) => expect @home_of(name) == @world.server(name).cluster
@@ -92,14 +103,14 @@ fn Audit.check_event(edit self, event: Event) {
 
 // The latest cluster that this server was made a member of.
 fn Audit.home_of(self, name: Name) -> ClusterId? {
-  @books.keys().last_where(id => @books.get(id)?.members.has(name) == true)
+  @books.keys().last_where(id => @books_of(id).members.has(name))
 }
 
 fn Audit.check_notice(edit self, told: Notice) {
   @notices.push(told)
   if told is :drawn(id) and @world.coordinator.stage is :proposed(proposed) {
     @drawn[id] = proposed.voters().map(name => @world.server(name).report())
-    edit broken = @books.get(proposed.replaces()) else panic("every cluster has books")
+    edit broken = @books_of(proposed.replaces())
     broken.plans.push(proposed)
 
     // The operator reads these before approving.
@@ -114,7 +125,7 @@ fn Audit.check_notice(edit self, told: Notice) {
   var books = Books { members: Set() }
   for was in @drawn.get(id) else panic("plan {id} was never drawn up") {
     expect @world.server(was.name).report() == was
-    expect was.cluster == @books.keys().last()
+    expect was.cluster == @current_cluster()
     books.members.add(was.name)
 
     // The new ledger starts with what the survivors knew, so every member must go on to keep it.
@@ -145,7 +156,7 @@ fn Audit.change_voters(edit self, via: Name, voters: [Name]) {
   }
 
   leader = @world.change_voters(via, voters) catch _ { return }
-  edit books = @books.get(@world.server(leader).cluster) else panic("every cluster has books")
+  edit books = @books_of(@world.server(leader).cluster)
   books.members.extend(blanks)
 }
 
@@ -219,7 +230,7 @@ fn Audit.expect_progress(edit self) {
   for _ in 0..10 {
     taken = @world.servers.keys().filter_map(name => @write(name))
     @wait(100)
-    ledger = @books.values().last()?.ledger else []
+    ledger = @current_books().ledger
     if ledger.any(entry => entry.record is :cargo(text) and taken.has(text)) { return }
     @recover_without([])
   }
@@ -232,7 +243,7 @@ fn Audit.expect_settled(edit self) {
   @mend()
   @wait(300)
   for name, server in @world.servers {
-    is_old = server.cluster != @books.keys().last()
+    is_old = server.cluster != @current_cluster()
     expect if is_old { server.standing is :shut_out(_) } else { server.standing is :active }
     expect @world.coordinator.returned.has(name) == is_old
     expect server.cluster == @home_of(name)
@@ -244,7 +255,7 @@ fn Audit.expect_settled(edit self) {
 fn Audit.expect_honest_reports(edit self) {
   for applied in @world.coordinator.applied {
     losses = loss.assess(applied, @world.coordinator)
-    ledger = @books.get(applied.replaces())?.ledger else panic("every cluster has books")
+    ledger = @books_of(applied.replaces()).ledger
     for at, entry in ledger {
       is_listed = losses.stranded.any(found => (found.number, found.entry) == (at + 1, entry))
       is_unheard =
@@ -307,7 +318,7 @@ fn Audit.expect_no_silent_loss(self) {
 
 fn Audit.expect_true_verdicts(self, recovery: Plan) {
   losses = loss.assess(recovery, @world.coordinator)
-  ledger = @books.get(recovery.replaces())?.ledger else panic("every cluster has books")
+  ledger = @books_of(recovery.replaces()).ledger
   expect recovery.history[..recovery.known_committed] == ledger[..recovery.known_committed]
   is_final = losses.unheard.is_empty() and @books.has(recovery.id)
   for found in losses.uncertain + losses.stranded {
@@ -320,7 +331,7 @@ fn Audit.expect_true_verdicts(self, recovery: Plan) {
 // whether it was handed in or was for a plan, and whatever became of that plan.
 fn Audit.expect_every_log_counts(self, recovery: Plan) {
   losses = loss.assess(recovery, @world.coordinator)
-  books = @books.get(recovery.replaces()) else panic("every cluster has books")
+  books = @books_of(recovery.replaces())
   handed_in = @world.coordinator.returned.map((_, told) => told.value)
   given = books.plans.flat_map(past => past.survivors)
     + handed_in.filter(told => told.cluster == recovery.replaces())
@@ -405,7 +416,7 @@ fn lose_some_for_good(size: ClusterSize, seed: Int, drops: Percent) {
   audit.mend()
   audit.wait(rng.below(20))
 
-  members = audit.books.values().last()?.members.keys() else panic("there's always a cluster")
+  members = audit.current_books().members.keys()
   left = rng.sample(members, 1 + rng.below(members.size))
   for name in audit.world.servers.keys() {
     if not left.has(name) { audit.world.crash(name) }
@@ -414,7 +425,7 @@ fn lose_some_for_good(size: ClusterSize, seed: Int, drops: Percent) {
   // Answers that are still on their way may complete a plan, and make old members of all who're
   // left.
   audit.wait(10)
-  if audit.books.values().last()?.members.has_any(Set.of(left)) == true {
+  if audit.current_books().members.has_any(Set.of(left)) {
     audit.expect_progress()
   } else {
     audit.survey()
@@ -551,7 +562,7 @@ fn leaves_all_voters_behind(proposed: Plan) -> Bool {
 
 // Expects that just such a plan has a warning, as the last thing that the operator reads of it.
 fn Audit.expect_due_warning(self, proposed: Plan) {
-  cluster = @books.keys().last() else panic("there's always a cluster")
+  cluster = @current_cluster()
   warning = briefing.describe(proposed, @world.coordinator).cut_text("\nWarning: ").1
   if leaves_all_voters_behind(proposed) {
     expect warning
@@ -568,7 +579,7 @@ fn plan_between_changes(size: ClusterSize, seed: Int, drops: Percent) -> Audit {
   for _ in 0..4 {
     audit.mend()
     audit.wait(80)
-    members = audit.books.values().last()?.members.keys() else panic("there's always a cluster")
+    members = audit.current_books().members.keys()
     leader =
       members.first_where(name => audit.world.server(name).replica.leader() == name) else continue
     blank = "s{audit.world.servers.size}"
@@ -694,11 +705,11 @@ fn Audit.expect_each_shipment_once(self) {
 
 // Asks every server, of any cluster, to restore some of the stranded cargo.
 fn Audit.restore_some(edit self, edit rng: random.Rng) {
-  ledger = copy @books.values().last()?.ledger else panic("there's always a cluster")
+  ledger = copy @current_books().ledger
   for item in stranded.list(@world.coordinator) {
     for via in @world.servers.keys() {
       leader = @world.current_leader_via(via) catch _ { continue }
-      expect @world.server(leader).cluster == @books.keys().last()
+      expect @world.server(leader).cluster == @current_cluster()
       status = stranded.status(@world.server(leader).replica, item.cargo.origin)
       if status is :restored(number) { expect ledger[number - 1].record == :copy_of(item.cargo) }
       if status is :restored(number) | :waiting(number) {
@@ -725,7 +736,7 @@ fn restore_between_floods(size: ClusterSize, seed: Int, drops: Percent) -> Audit
       audit.restore_some(edit rng)
     }
 
-    members = audit.books.values().last()?.members.keys() else panic("there's always a cluster")
+    members = audit.current_books().members.keys()
     audit.world.isolate(rng.sample(members, (members.size + 1) / 2))
     for name in members {
       _ = audit.write(name)
@@ -884,7 +895,7 @@ test "a cluster of any size gets a plan just when half or more of it is lost" {
     expect survivors.map(was => was.name) == first_names[..left]
   }
 
-  expect audit.books.get(0)?.ledger.any(entry => entry.record is :cargo(text) and text == taken)
+  expect audit.books_of(0).ledger.any(entry => entry.record is :cargo(text) and text == taken)
     == (left * 2 > size)
 }
 
@@ -904,9 +915,9 @@ test "two of five commit nothing, and three do" {
   expect audit.world.write("b", "tea") == ("a", 3)
   expect audit.world.write("c", "rum") fails Obstacle.down("c")
   audit.wait(200)
-  expect audit.books.get(0)?.ledger.size == 2
+  expect audit.books_of(0).ledger.size == 2
 
   audit.world.restart("c")
   audit.wait(40)
-  expect audit.books.get(0)?.ledger.size == 3
+  expect audit.books_of(0).ledger.size == 3
 }
