@@ -65,11 +65,13 @@ fn is_majority(voters: [Name], agreeing: Set<Name>) -> Bool {
 }
 
 // A replaced cluster, with an entry's number and term there.
-pub data Origin { cluster: ClusterId, number: Int, term: Term }
+pub data Place { cluster: ClusterId, number: Int, term: Term }
 
-Origin is Ordered
+Place is Ordered
 
-// Stranded cargo keeps the origin where it was first stranded, however often it's copied.
+// The place where cargo was first stranded. It's known by that, however often it's copied.
+pub type Origin = Place
+
 pub data Cargo { origin: Origin, text: Text }
 
 pub type Record =

@@ -358,7 +358,7 @@ test "an uncertain entry is settled when the servers that knew come back" with s
 }
 
 // With this seed, only b's and c's early answers arrive, so a working cluster looks broken.
-test "a plan drawn from stale answers doesn't write off an entry that's still being committed"
+test "a plan drawn from stale answers doesn't rule out an entry that's still being committed"
     with scenarios {
   handover = "servers a; wait; at a voters b c; {"at a write x; ".repeat(508)}wait 132"
   expect_story(

@@ -1,5 +1,5 @@
 // Reads the lines of a script. README.md lists the commands.
-import ./log { Name, Origin }
+import ./log { Name, Place }
 import ./plan { ClusterId }
 import ./wire { coordinator_name }
 
@@ -11,7 +11,7 @@ pub type Command =
   | change_voters(via: Name, voters: List<Name>)
   | list_stranded(via: Name)
   | restore_committed(via: Name)
-  | restore_named(via: Name, place: Origin)
+  | restore_named(via: Name, place: Place)
   | wait(ticks: Int)
   | wait_until_decided
   | plan
@@ -71,8 +71,8 @@ fn parse_number(word: Str) -> Int {
     else fail Mistake { message: "'{word}' isn't a whole number, or is too large" }
 }
 
-fn parse_place(cluster: Str, number: Str, term: Str) -> Origin {
-  Origin { cluster: parse_number(cluster), number: parse_number(number), term: parse_number(term) }
+fn parse_place(cluster: Str, number: Str, term: Str) -> Place {
+  Place { cluster: parse_number(cluster), number: parse_number(number), term: parse_number(term) }
 }
 
 fn parse_name(word: Str) -> Name {

@@ -29,7 +29,7 @@ test mistake_in {
 
 test "cargo is named by all three of its numbers" {
   expect parse("at a restore cluster 0 entry 5 term 1")
-    == :restore_named("a", Origin { cluster: 0, number: 5, term: 1 })
+    == :restore_named("a", Place { cluster: 0, number: 5, term: 1 })
   expect mistake_in("at a restore cluster 0 term 1 entry 5").starts_with("can't understand")
   expect mistake_in("at a restore cluster 0 entry -5 term 1").starts_with("'-5' isn't a whole")
 }

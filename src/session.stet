@@ -1,7 +1,7 @@
 // Runs a script's commands on a world, and says what came of each.
 import ./briefing
 import ./coordinator { NotAwaited, NotProposed }
-import ./log { Cargo, Name, Origin }
+import ./log { Cargo, Name, Place }
 import ./raft
 import ./script { Command, Mistake }
 import ./stranded { Finder }
@@ -123,16 +123,16 @@ fn restore_committed(edit scene: World, via: Name) -> Text {
   text + briefing.totals(items, scene.server(leader).replica)
 }
 
-fn restore_named(edit scene: World, edit finder: Finder, via: Name, place: Origin) -> Text {
+fn restore_named(edit scene: World, edit finder: Finder, via: Name, place: Place) -> Text {
   _ = scene.current_leader_via(via)  // Its refusals come first.
   cargo = finder.find(place, scene.coordinator)
-    else return refused("{wording.origin(place)} isn't stranded cargo")
+    else return refused("{wording.place(place)} isn't stranded cargo")
   restore(edit scene, via, cargo)
 }
 
 fn restore(edit scene: World, via: Name, cargo: Cargo) -> Text {
   (leader, number) = scene.restore(via, cargo)
-  "  {leader} takes {wording.origin(cargo.origin)} as entry {number}.\n"
+  "  {leader} takes {wording.place(cargo.origin)} as entry {number}.\n"
 }
 
 fn draw_up(edit scene: World) -> Text {

@@ -1,6 +1,6 @@
 // The cargo that the loss reports list as stranded, and how much of it a leader has back.
 import ./coordinator { Coordinator }
-import ./log { Cargo, Entry, Origin, has_copy }
+import ./log { Cargo, Entry, Origin, Place, has_copy }
 import ./loss { Fate, witnesses_of }
 import ./plan { ClusterId, Plan, Report }
 import ./raft { Replica }
@@ -18,7 +18,7 @@ spec fn strands(recovery: Plan, witness: Report, at: Int, cargo: Cargo) -> Bool 
       or (entry.record == :cargo(cargo.text) and is_place_of(cargo.origin, recovery, witness, at)))
 }
 
-spec fn is_place_of(place: Origin, recovery: Plan, witness: Report, at: Int) -> Bool {
+spec fn is_place_of(place: Place, recovery: Plan, witness: Report, at: Int) -> Bool {
   place.cluster == recovery.replaces()
     and place.number == at + 1
     and witness.disk.log.entries.get(at)?.term == place.term
@@ -42,7 +42,7 @@ pub spec fn was_committed(cargo: Cargo, coordinator: Coordinator) -> Bool {
 }
 
 // The place is its origin, or has a stranded copy of it.
-pub spec fn is_named_by(cargo: Cargo, place: Origin, coordinator: Coordinator) -> Bool {
+pub spec fn is_named_by(cargo: Cargo, place: Place, coordinator: Coordinator) -> Bool {
   at = place.number - 1
   place == cargo.origin or any recovery in coordinator.applied {
     any witness in witnesses_of(recovery, coordinator) {
@@ -77,19 +77,24 @@ pub fn list(coordinator: Coordinator) -> List<Item> {
   items.values().sorted_by(item => item.cargo.origin)
 }
 
+// Both counts only grow, and nothing else changes what's stranded.
+data Version { plans_applied: Size = 0, logs_handed_in: Size = 0 }
+
+fn Version.of(coordinator: Coordinator) -> Version {
+  Version { plans_applied: coordinator.applied.size, logs_handed_in: coordinator.returned.size }
+}
+
 // Finds stranded cargo by name without searching a log each time, since an operator may have to
 // name every entry of a long log in turn.
 pub type Finder {
-  copies: Map<Origin, Origin> = Map(),  // the place of a stranded copy, for each origin with one
-  // How many plans had been applied and logs handed in when `copies` was made. Both only grow, and
-  // nothing else changes what's stranded.
-  as_of: (Size, Size) = (0, 0),
+  copies: Map<Origin, Place> = Map(),  // the place of a stranded copy, for each origin with one
+  version: Version = Version {},       // of what was stranded when `copies` was made
 }
 
 pub fn Finder.new() -> Finder { Finder {} }
 
 // Returns the stranded cargo that has this origin, or has a stranded copy in this place.
-pub fn Finder.find(edit self, place: Origin, coordinator: Coordinator) -> Cargo? {
+pub fn Finder.find(edit self, place: Place, coordinator: Coordinator) -> Cargo? {
   claim if result is some(cargo) {
     is_stranded(cargo, coordinator) and is_named_by(cargo, place, coordinator)
   }
@@ -97,14 +102,17 @@ pub fn Finder.find(edit self, place: Origin, coordinator: Coordinator) -> Cargo?
   if find_in_place(place, coordinator) is some(cargo) { return cargo }
 
   // A copy may be stranded when its original no longer is, if only an earlier report had that.
-  as_of = (coordinator.applied.size, coordinator.returned.size)
-  if @as_of != as_of { self = Finder { copies: locate_copies(coordinator), as_of } }
+  version = Version.of(coordinator)
+  if @version != version {
+    self = Finder { copies: locate_copies(coordinator), version }
+  }
+
   found = find_in_place(try @copies.get(place), coordinator)
   if found?.origin != place { panic("`copies` has only the places of stranded copies") }
   found
 }
 
-fn find_in_place(place: Origin, coordinator: Coordinator) -> Cargo? {
+fn find_in_place(place: Place, coordinator: Coordinator) -> Cargo? {
   recovery = try coordinator.applied.first_where(past => past.replaces() == place.cluster)
   at = place.number - 1
   for entries in loss.witnessed_logs(recovery, coordinator) {
@@ -116,14 +124,14 @@ fn find_in_place(place: Origin, coordinator: Coordinator) -> Cargo? {
   none
 }
 
-fn locate_copies(coordinator: Coordinator) -> Map<Origin, Origin> {
-  var places = Map<Origin, Origin>()
+fn locate_copies(coordinator: Coordinator) -> Map<Origin, Place> {
+  var places = Map<Origin, Place>()
   for recovery in coordinator.applied {
     cluster = recovery.replaces()
     for entries in loss.witnessed_logs(recovery, coordinator) {
       for at, entry in entries {
         if entry.record is :copy_of(cargo) and recovery.history.get(at) != entry {
-          places[cargo.origin] = Origin { cluster, number: at + 1, term: entry.term }
+          places[cargo.origin] = Place { cluster, number: at + 1, term: entry.term }
         }
       }
     }

@@ -1,7 +1,7 @@
 // Puts the simulation's values into words.
 import unicode
 import ./coordinator { Notice }
-import ./log { Entry, Membership, Name, Origin, Record }
+import ./log { Entry, Membership, Name, Place, Record }
 import ./plan { NoPlan }
 import ./raft { Disk, Role }
 import ./server { Server }
@@ -47,14 +47,12 @@ pub fn membership(members: Membership) -> Text {
   }
 }
 
-pub fn origin(place: Origin) -> Text {
-  "cluster {place.cluster} entry {place.number} term {place.term}"
-}
+pub fn place(at: Place) -> Text { "cluster {at.cluster} entry {at.number} term {at.term}" }
 
 pub fn record(content: Record) -> Text {
   match content {
     :cargo(text) => text
-    :copy_of(cargo) => "{cargo.text} (from {origin(cargo.origin)})"
+    :copy_of(cargo) => "{cargo.text} (from {place(cargo.origin)})"
     :members(members) => "(voters: {membership(members)})"
     :elected(leader) => "({leader} was elected)"
   }

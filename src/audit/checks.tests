@@ -1,6 +1,6 @@
 // Checks what the operator reads against what the auditor has seen.
 import ../briefing
-import ../log { Origin }
+import ../log { Place }
 import ../loss
 import ../plan { Plan }
 import ../raft { Disk }
@@ -187,7 +187,7 @@ pub fn expect_reported_cargo(edit audit: Audit) {
   for _, server in audit.world.servers {
     for at, entry in server.replica.disk.log.entries {
       for cluster in audit.books.keys() {
-        place = Origin { cluster, number: at + 1, term: entry.term }
+        place = Place { cluster, number: at + 1, term: entry.term }
         expect (audit.finder.find(place, office) is not none)
           == seen.any(line => line.place == place or line.cargo.origin == place)
       }
@@ -197,7 +197,7 @@ pub fn expect_reported_cargo(edit audit: Audit) {
 
 // Expects that what the finder remembers from earlier names is just what it would work out now.
 pub fn expect_fresh_finder(edit audit: Audit) {
-  nowhere = Origin { cluster: 0, number: 0, term: 0 }
+  nowhere = Place { cluster: 0, number: 0, term: 0 }
   var fresh = stranded.Finder()
   expect fresh.find(nowhere, audit.world.coordinator) is none
   expect audit.finder.find(nowhere, audit.world.coordinator) is none

@@ -1,6 +1,6 @@
 // The auditor's own ways to work things out. They check the program's, so they're kept apart.
 import ../coordinator { Coordinator }
-import ../log { Cargo, Entry, Membership, Name, Origin }
+import ../log { Cargo, Entry, Membership, Name, Place }
 import ../loss
 import ../plan { Plan }
 
@@ -44,13 +44,13 @@ pub fn leaves_all_voters_behind(proposed: Plan) -> Bool {
 }
 
 // One line of a loss report that lists cargo or a copy as stranded.
-pub data Sighting { place: Origin, cargo: Cargo, fate: loss.Fate }
+pub data Sighting { place: Place, cargo: Cargo, fate: loss.Fate }
 
 pub fn sightings(office: Coordinator) -> List<Sighting> {
   var seen = List<Sighting>()
   for past in office.applied {
     for found in loss.assess(past, office).stranded {
-      place = Origin { cluster: past.replaces(), number: found.number, term: found.entry.term }
+      place = Place { cluster: past.replaces(), number: found.number, term: found.entry.term }
       cargo = match found.entry.record {
         :cargo(text) => Cargo { origin: place, text }
         :copy_of(original) => original
