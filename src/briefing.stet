@@ -68,17 +68,17 @@ fn losses(recovery: Plan, coordinator: Coordinator) -> Text {
   text.add(findings("Uncertain, and kept", found.uncertain, found.as_of))
   text.add(findings("Stranded, and not kept", found.stranded, found.as_of))
   cluster = recovery.replaces()
-  if found.unheard.is_empty() {
+  if found.missing.is_empty() {
     return text
       + "Every server of cluster {cluster} has reported, so no other entry that it committed is lost.\n"
   }
 
-  awaited = found.unheard.filter(name => not coordinator.written_off.has(name))
-  written_off = found.unheard.filter(name => coordinator.written_off.has(name))
-  if not awaited.is_empty() { text.add("Not heard from: {wording.names(awaited)}.\n") }
+  unheard = found.missing.filter(name => coordinator.is_unheard(name))
+  written_off = found.missing.filter(name => not coordinator.is_unheard(name))
+  if not unheard.is_empty() { text.add("Not heard from: {wording.names(unheard)}.\n") }
   if not written_off.is_empty() { text.add("Written off: {wording.names(written_off)}.\n") }
   text.add("May have been lost: anything from entry {known + 1} on that only they hold.\n")
-  if awaited.is_empty() {
+  if unheard.is_empty() {
     text.add("No server of cluster {cluster} is still awaited.\n")
   }
 

@@ -115,10 +115,15 @@ pub fn Coordinator.reported_in(self, cluster: ClusterId, name: Name) -> read Dat
   if dated.report.cluster == cluster { dated } else { none }
 }
 
+// Whether this server is "Not heard from" in a plan that leaves it behind, applied or not.
+pub fn Coordinator.is_unheard(self, name: Name) -> Bool {
+  not @returned.has(name) and not @written_off.has(name)
+}
+
 // Whether a loss report is still waiting for this server's log.
 pub fn Coordinator.awaits(self, name: Name) -> Bool {
   is_old = @roster.get(name) is some(home) and home < @cluster()
-  is_old and not @returned.has(name) and not @written_off.has(name)
+  is_old and @is_unheard(name)
 }
 
 pub fn Coordinator.enroll(edit self, name: Name, cluster: ClusterId) { @roster[name] = cluster }

@@ -14,7 +14,7 @@ pub data Finding { number: Size, entry: Entry, fate: Fate, holders: List<Name> }
 pub data Losses {
   uncertain: List<Finding>,  // kept, though no survivor knew them to be committed
   stranded: List<Finding>,   // in some old log, but not in the new cluster's
-  unheard: List<Name>,       // old servers, written off or not, whose logs may hold more
+  missing: List<Name>,       // old servers whose logs may hold more: unheard, or written off
   // For each of those whose report for an earlier plan is counted, that plan.
   as_of: Map<Name, ClusterId> = Map(),
 }
@@ -30,14 +30,14 @@ pub fn assess(recovery: Plan, coordinator: Coordinator) -> Losses {
     if cluster == recovery.replaces() and not recovery.voters().has(name) {
       match coordinator.returned.get(name) {
         some(report) => accounts_for(report.disk.log.entries, recovery.history, result.stranded)
-        none => result.unheard.has(name)
+        none => result.missing.has(name)
       }
     }
   }
 
   // What a named one reported for an earlier plan is kept or listed too, and dated by that plan.
   claim every name: Name {
-    if result.unheard.has(name)
+    if result.missing.has(name)
         and coordinator.reported.get(name) is some(dated)
         and dated.report.cluster == recovery.replaces() {
       accounts_for(dated.report.disk.log.entries, recovery.history, result.stranded)
@@ -66,7 +66,7 @@ pub fn assess(recovery: Plan, coordinator: Coordinator) -> Losses {
 
   // Nothing is made up, and every verdict rests on the witnesses' logs.
   spec heard = witnesses_of(recovery, coordinator)
-  claim every name in result.unheard {
+  claim every name in result.missing {
     is_left_behind(name, recovery, coordinator) and not coordinator.returned.has(name)
   }
 
@@ -80,17 +80,17 @@ pub fn assess(recovery: Plan, coordinator: Coordinator) -> Losses {
   }
 
   // That nobody knows of a commit shows nothing while a server can still move on from its report.
-  spec is_final = result.unheard.is_empty() and coordinator.has_applied(recovery.id)
+  spec is_final = result.missing.is_empty() and coordinator.has_applied(recovery.id)
   claim every found in result.uncertain { is_founded(found, heard, is_final) }
   claim every found in result.stranded { is_founded(found, heard, is_final) }
 
-  (witnesses, unheard) = call_witnesses(recovery, coordinator)
+  (witnesses, missing) = call_witnesses(recovery, coordinator)
   surest = witnesses.max_by(witness => witness.disk.committed) else panic("a plan has a survivor")
   known = copy surest.disk.committed_entries()
   is_applied = coordinator.applied.any(past => past.id == recovery.id)
 
   // A write-off doesn't complete the evidence, since that server alone may know of a commit.
-  evidence = Evidence { witnesses, known, is_complete: is_applied and unheard.is_empty() }
+  evidence = Evidence { witnesses, known, is_complete: is_applied and missing.is_empty() }
 
   var uncertain = List<Finding>()
   for at in recovery.known_committed..recovery.history.size {
@@ -113,8 +113,8 @@ pub fn assess(recovery: Plan, coordinator: Coordinator) -> Losses {
     accounts_for(witness.disk.log.entries, recovery.history, stranded)
   }
 
-  as_of = date_reports(unheard, recovery.replaces(), coordinator)
-  Losses { uncertain, stranded, unheard, as_of }
+  as_of = date_reports(missing, recovery.replaces(), coordinator)
+  Losses { uncertain, stranded, missing, as_of }
 }
 
 // Returns the last plan for this cluster that each of these servers was in, if there was one.
@@ -235,7 +235,7 @@ fn call_witnesses(recovery: Plan, coordinator: Coordinator) -> (List<Report>, Li
     }
   }
 
-  var witnesses = copy recovery.survivors, unheard = List<Name>()
+  var witnesses = copy recovery.survivors, missing = List<Name>()
   for earlier in coordinator.applied {
     if earlier.id == recovery.replaces() { witnesses.push(inheritance(earlier)) }
   }
@@ -254,13 +254,13 @@ fn call_witnesses(recovery: Plan, coordinator: Coordinator) -> (List<Report>, Li
       some(report) => witnesses.push(report.value)
       none => {
         // An earlier report shows what it had then, and not that it has nothing more.
-        unheard.push(name)
+        missing.push(name)
         if coordinator.reported_in(cluster, name) is some(dated) { witnesses.push(dated.report) }
       }
     }
   }
 
-  (witnesses, unheard)
+  (witnesses, missing)
 }
 
 // The same witnesses' entries, borrowed, so that looking one up takes no longer in a long log.

@@ -25,7 +25,7 @@ test "a survivor's losing branch is stranded, and the winning one is uncertain" 
       Finding { number: 3, entry: cargo(1, "rum"), fate: :unknown, holders: ["a"] },
       Finding { number: 4, entry: cargo(1, "rice"), fate: :unknown, holders: ["a"] },
     ],
-    unheard: ["c", "d", "e"],
+    missing: ["c", "d", "e"],
   }
 }
 

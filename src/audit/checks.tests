@@ -56,7 +56,7 @@ fn expect_true_verdicts(audit: Audit, recovery: Plan) {
   losses = loss.assess(recovery, audit.world.coordinator)
   ledger = audit.books_of(recovery.replaces()).ledger
   expect recovery.history[..recovery.known_committed] == ledger[..recovery.known_committed]
-  is_final = losses.unheard.is_empty() and audit.books.has(recovery.id)
+  is_final = losses.missing.is_empty() and audit.books.has(recovery.id)
   for found in losses.uncertain + losses.stranded {
     was_committed = ledger.get(found.number - 1) == found.entry
     if found.fate is not :unknown or is_final { expect was_committed == (found.fate is :committed) }
@@ -88,7 +88,7 @@ fn expect_every_log_counts(audit: Audit, recovery: Plan) {
     }
 
     is_heard = recovery.voters().has(name) or handed_in.any(told => told.name == name)
-    expect losses.unheard.has(name) != is_heard
+    expect losses.missing.has(name) != is_heard
     last_plan = books.plans.last_where(past => past.voters().has(name))?.id
     expect losses.as_of.get(name) == if is_heard { none } else { last_plan }
   }
@@ -104,13 +104,13 @@ pub fn expect_honest_reports(edit audit: Audit) {
     ledger = audit.books_of(applied.replaces()).ledger
     for at, entry in ledger {
       is_listed = losses.stranded.any(found => (found.number, found.entry) == (at + 1, entry))
-      is_unheard = losses.unheard.any(
+      is_missing = losses.missing.any(
         name => audit.world.server(name).replica.disk.log.entries.get(at) == entry
       )
       if applied.history.get(at) == entry {
         expect not is_listed
       } else {
-        expect is_listed or is_unheard
+        expect is_listed or is_missing
       }
     }
 

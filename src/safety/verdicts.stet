@@ -46,7 +46,7 @@ pub proof fn verdicts_are_true(state: Fleet, recovery: Frozen<Plan>) {
 
   if loss.assess(recovery, state.coordinator) returns losses {
     // `assess` claims that each verdict is founded on the witnesses, so both lists go the same way.
-    is_final = losses.unheard.is_empty() and state.coordinator.has_applied(recovery.id)
+    is_final = losses.missing.is_empty() and state.coordinator.has_applied(recovery.id)
     prove every found in losses.uncertain { is_true(found, state, recovery) } by {
       founded_is_true(state, recovery, found, is_final)
     }
@@ -64,7 +64,7 @@ pub proof fn nothing_is_lost_silently(state: Fleet, recovery: Frozen<Plan>, name
   require state.coordinator.applied.has(recovery)
   require state.servers.get(name)?.cluster == recovery.replaces()
   claim if loss.assess(recovery, state.coordinator) returns losses {
-    losses.unheard.has(name)
+    losses.missing.has(name)
       or loss.accounts_for(
         state.servers[name].replica.disk.log.entries,
         recovery.history,
@@ -116,8 +116,9 @@ pub proof fn no_report_is_forgotten(
 }
 
 // Rule 13. A server can be written off just if some applied plan left it behind, and it has neither
-// handed in its log nor been written off already. `assess` claims that its report names just those.
-pub proof fn just_the_missing_are_awaited(state: Fleet, name: Name) {
+// handed in its log nor been written off already. `assess` claims that its missing servers are
+// these and the written-off ones. Which heading a report puts each under is only tested.
+pub proof fn just_the_unheard_are_awaited(state: Fleet, name: Name) {
   spec office = state.coordinator
   claim office.awaits(name)
     == ((any past in office.applied { is_left_behind(name, past, office) })
