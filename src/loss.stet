@@ -84,7 +84,8 @@ pub fn assess(recovery: Plan, coordinator: Coordinator) -> Losses {
   claim every found in result.uncertain { is_founded(found, heard, is_final) }
   claim every found in result.stranded { is_founded(found, heard, is_final) }
 
-  (witnesses, missing) = call_witnesses(recovery, coordinator)
+  witnesses = call_witnesses(recovery, coordinator).map(witness => witness.report())
+  missing = find_missing(recovery, coordinator)
   surest = witnesses.max_by(witness => witness.disk.committed) else panic("a plan has a survivor")
   known = copy surest.disk.committed_entries()
   is_applied = coordinator.applied.any(past => past.id == recovery.id)
@@ -109,8 +110,16 @@ pub fn assess(recovery: Plan, coordinator: Coordinator) -> Losses {
   }
 
   // This covers the survivors, the inherited history and the old members alike.
+  proof every_log_is_a_witness(recovery, coordinator)
   prove every witness in evidence.witnesses {
     accounts_for(witness.disk.log.entries, recovery.history, stranded)
+  }
+
+  prove every name in missing {
+    if coordinator.reported_in(recovery.replaces(), name) is some(dated) {
+      evidence.witnesses.has(dated.report)
+        and accounts_for(dated.report.disk.log.entries, recovery.history, stranded)
+    }
   }
 
   as_of = date_reports(missing, recovery.replaces(), coordinator)
@@ -180,6 +189,24 @@ pub spec fn last_log(name: Name, recovery: Plan, coordinator: Coordinator) -> Re
   }
 }
 
+// `assess` makes a claim for each kind of log, and the prover is slow to find them in that list.
+proof fn every_log_is_a_witness(recovery: Plan, coordinator: Coordinator) {
+  spec heard = witnesses_of(recovery, coordinator)
+  claim every survivor in recovery.survivors { heard.has(survivor) }
+  claim every earlier in coordinator.applied {
+    if earlier.id == recovery.replaces() { heard.has(inheritance(earlier)) }
+  }
+
+  claim every name, cluster in coordinator.roster {
+    if cluster == recovery.replaces() and not recovery.voters().has(name) {
+      match coordinator.returned.get(name) {
+        some(report) => heard.has(report.value)
+        none => if coordinator.reported_in(cluster, name) is some(dated) { heard.has(dated.report) }
+      }
+    }
+  }
+}
+
 spec fn holds(witness: Report, found: Finding) -> Bool {
   witness.disk.log.entries.get(found.number - 1) == found.entry
 }
@@ -211,82 +238,108 @@ pub spec fn rules_out(disk: Disk, at: Int, entry: Entry) -> Bool {
   }
 }
 
-// Returns the old cluster's logs, and the names of its servers that may have more.
-fn call_witnesses(recovery: Plan, coordinator: Coordinator) -> (List<Report>, List<Name>) {
-  claim result.0 == witnesses_of(recovery, coordinator)
-  claim every name in result.1 {
-    is_left_behind(name, recovery, coordinator) and not coordinator.returned.has(name)
+// A log that counts as evidence for a recovery. It's borrowed, so that looking up one entry takes
+// no longer in a long log.
+pub type Witness = server(read Report) | earlier_plan(read Plan)
+
+pub fn Witness.entries(self) -> [Entry] {
+  match self {
+    :server(report) => report.disk.log.entries
+    :earlier_plan(earlier) => earlier.history
   }
-
-  claim every survivor in recovery.survivors { result.0.has(survivor) }
-  claim every earlier in coordinator.applied {
-    if earlier.id == recovery.replaces() { result.0.has(inheritance(earlier)) }
-  }
-
-  claim every name, cluster in coordinator.roster {
-    if cluster == recovery.replaces() and not recovery.voters().has(name) {
-      match coordinator.returned.get(name) {
-        some(report) => result.0.has(report.value)
-        none => result.1.has(name)
-          and if coordinator.reported_in(cluster, name) is some(dated) {
-            result.0.has(dated.report)
-          }
-      }
-    }
-  }
-
-  var witnesses = copy recovery.survivors, missing = List<Name>()
-  for earlier in coordinator.applied {
-    if earlier.id == recovery.replaces() { witnesses.push(inheritance(earlier)) }
-  }
-
-  voters = recovery.voters()
-  spec before = witnesses
-  for name, cluster in coordinator.roster {
-    invariant witnesses
-      == before
-        + coordinator.roster.keys()[..coordinator.roster.size - _rest.size()]
-          .filter(other => is_left_behind(other, recovery, coordinator))
-          .filter_map(other => last_log(other, recovery, coordinator))
-
-    if cluster != recovery.replaces() or voters.has(name) { continue }
-    match coordinator.returned.get(name) {
-      some(report) => witnesses.push(report.value)
-      none => {
-        // An earlier report shows what it had then, and not that it has nothing more.
-        missing.push(name)
-        if coordinator.reported_in(cluster, name) is some(dated) { witnesses.push(dated.report) }
-      }
-    }
-  }
-
-  (witnesses, missing)
 }
 
-// The same witnesses' entries, borrowed, so that looking one up takes no longer in a long log.
-pub fn witnessed_logs(recovery: Plan, coordinator: Coordinator) -> List<[Entry]> {
-  spec heard = witnesses_of(recovery, coordinator)
-  claim every entries in result {
-    any witness in heard { witness.disk.log.entries == entries }
+// This copies the log.
+fn Witness.report(self) -> Report {
+  match self {
+    :server(report) => report
+    :earlier_plan(earlier) => inheritance(earlier)
+  }
+}
+
+spec fn reports_of(witnesses: [Witness]) -> [Report] { witnesses.map(witness => witness.report()) }
+
+// Decides whose logs count, both for the loss report and for a restore by name.
+pub fn call_witnesses(recovery: Plan, coordinator: Coordinator) -> List<Witness> {
+  claim reports_of(result) == witnesses_of(recovery, coordinator)
+
+  var witnesses = List<Witness>()
+  for done, survivor in recovery.survivors {
+    invariant reports_of(witnesses) == recovery.survivors[..done]
+
+    witnesses.push(:server(survivor))
   }
 
-  var logs = List<[Entry]>()
-  for survivor in recovery.survivors { logs.push(survivor.disk.log.entries) }
-  for earlier in coordinator.applied {
-    if earlier.id == recovery.replaces() { logs.push(earlier.history) }
+  for done, earlier in coordinator.applied {
+    invariant reports_of(witnesses)
+      == recovery.survivors
+        + coordinator.applied[..done]
+          .filter(past => past.id == recovery.replaces())
+          .map(past => inheritance(past))
+
+    if earlier.id == recovery.replaces() { witnesses.push(:earlier_plan(earlier.value)) }
   }
 
-  voters = Set.of(recovery.voters())
-  for name, cluster in coordinator.roster {
-    if cluster != recovery.replaces() or voters.has(name) { continue }
+  spec before = reports_of(witnesses)
+  names = left_behind(recovery, coordinator)
+  for done, name in names {
+    invariant reports_of(witnesses)
+      == before + names[..done].filter_map(other => last_log(other, recovery, coordinator))
+
     if coordinator.returned.get(name) is some(report) {
-      logs.push(report.disk.log.entries)
-    } else if coordinator.reported_in(cluster, name) is some(dated) {
-      logs.push(dated.report.disk.log.entries)
+      witnesses.push(:server(report.value))
+    } else if coordinator.reported_in(recovery.replaces(), name) is some(dated) {
+      witnesses.push(:server(dated.report))
     }
   }
 
-  logs
+  prove before
+    == recovery.survivors + coordinator.applied
+      .filter(past => past.id == recovery.replaces())
+      .map(past => inheritance(past))
+  prove reports_of(witnesses)
+    == before + names.filter_map(other => last_log(other, recovery, coordinator))
+  prove names.filter_map(other => last_log(other, recovery, coordinator))
+    == coordinator.roster.keys()
+      .filter(name => is_left_behind(name, recovery, coordinator))
+      .filter_map(other => last_log(other, recovery, coordinator))
+  witnesses
+}
+
+fn left_behind(recovery: Plan, coordinator: Coordinator) -> List<read Name> {
+  claim result
+    == coordinator.roster.keys().filter(name => is_left_behind(name, recovery, coordinator))
+
+  var voters = Set<Str>()
+  for survivor in recovery.survivors { voters.add(survivor.name) }
+
+  prove every name: Name { voters.has(name) == recovery.voters().has(name) }
+
+  var names = List<read Name>()
+  for name, cluster in coordinator.roster {
+    invariant names == coordinator.roster.keys()[..coordinator.roster.size - _rest.size()]
+      .filter(other => is_left_behind(other, recovery, coordinator))
+
+    if cluster == recovery.replaces() and not voters.has(name) { names.push(name) }
+  }
+
+  names
+}
+
+// A server is missing until it hands in its log. An earlier report shows what it had then, and not
+// that it has nothing more.
+fn find_missing(recovery: Plan, coordinator: Coordinator) -> List<Name> {
+  claim every name: Name {
+    result.has(name)
+      == (is_left_behind(name, recovery, coordinator) and not coordinator.returned.has(name))
+  }
+
+  var missing = List<Name>()
+  for name in left_behind(recovery, coordinator) {
+    if not coordinator.returned.has(name) { missing.push(name) }
+  }
+
+  missing
 }
 
 pub spec fn accounts_for(entries: [Entry], history: [Entry], stranded: [Finding]) -> Bool {

@@ -115,8 +115,8 @@ pub fn Finder.find(edit self, place: Place, coordinator: Coordinator) -> Cargo? 
 fn find_in_place(place: Place, coordinator: Coordinator) -> Cargo? {
   recovery = try coordinator.applied.first_where(past => past.replaces() == place.cluster)
   at = place.number - 1
-  for entries in loss.witnessed_logs(recovery, coordinator) {
-    entry = entries.get(at) else continue
+  for witness in loss.call_witnesses(recovery, coordinator) {
+    entry = witness.entries().get(at) else continue
     if entry.term != place.term or recovery.history.get(at) == entry { continue }
     if cargo_in(recovery.replaces(), place.number, entry) is some(cargo) { return cargo }
   }
@@ -128,8 +128,8 @@ fn locate_copies(coordinator: Coordinator) -> Map<Origin, Place> {
   var places = Map<Origin, Place>()
   for recovery in coordinator.applied {
     cluster = recovery.replaces()
-    for entries in loss.witnessed_logs(recovery, coordinator) {
-      for at, entry in entries {
+    for witness in loss.call_witnesses(recovery, coordinator) {
+      for at, entry in witness.entries() {
         if entry.record is :copy_of(cargo) and recovery.history.get(at) != entry {
           places[cargo.origin] = Place { cluster, number: at + 1, term: entry.term }
         }
