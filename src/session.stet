@@ -12,6 +12,9 @@ import ./world { Conditions, Obstacle, World }
 // A decision may never come, so `wait until decided` gives up after this long.
 const decision_ticks = 500
 
+// The refusals that a session makes itself. The world and its nodes make the rest.
+type Refusal = outsider(name: Name, via: Name) | no_open_plan | not_stranded(Place)
+
 pub type Session { conditions: Conditions, world: World? = none, finder: Finder = Finder() }
 
 pub fn Session.new(conditions: Conditions) -> Session { Session { conditions } }
@@ -36,19 +39,7 @@ pub fn Session.run(edit self, command: Command) -> Text {
   }
 
   if edit @world is some(scene) {
-    answer = obey(edit scene, edit @finder, command) catch refusal {
-      match refusal {
-        Mistake(mistake) => fail mistake
-        Obstacle(reason) => refused(wording.obstacle(reason))
-        NotProposed(asked) => refused("plan {asked.id} isn't waiting for approval")
-        NotAwaited(asked) => refused("no loss report is waiting for {asked.name}")
-        raft.Refusal(:already_changing) => refused("a membership change is still under way")
-        raft.Refusal(:already_has(leader, number)) =>
-          refused("{leader} already has it as entry {number}")
-        raft.Refusal(:not_leader) => panic("requests only go to a leader")
-      }
-    }
-
+    answer = obey_or_refuse(edit scene, edit @finder, command)
     events = scene.take_events().map(((tick, event)) => "  [{tick}] {wording.event(event)}\n")
     return events.join("") + answer
   }
@@ -58,57 +49,82 @@ pub fn Session.run(edit self, command: Command) -> Text {
   ""
 }
 
-fn refused(reason: Str) -> Text { "  Refused: {reason}.\n" }
+// Every refusal is raised as a failure, and is put into words here.
+fn obey_or_refuse(edit scene: World, edit finder: Finder, command: Command) -> Text {
+  obey(edit scene, edit finder, command) catch failure {
+    reason: Text = match failure {
+      Mistake(mistake) => fail mistake
+      Refusal(:outsider(name, via)) =>
+        "{name} belongs to another cluster, and can never vote in {via}'s"
+      Refusal(:no_open_plan) => "no plan is open"
+      Refusal(:not_stranded(place)) => "{wording.place(place)} isn't stranded cargo"
+      Obstacle(:down(name)) => "{name} is down"
+      Obstacle(:replaced(name)) => "{name}'s cluster has been replaced"
+      Obstacle(:no_leader(name)) => "{name} can't reach a leader"
+      NotProposed(asked) => "plan {asked.id} isn't waiting for approval"
+      NotAwaited(asked) => "no loss report is waiting for {asked.name}"
+      raft.Refusal(:already_changing) => "a membership change is still under way"
+      raft.Refusal(:already_has(leader, number)) => "{leader} already has it as entry {number}"
+      raft.Refusal(:not_leader) => panic("requests only go to a leader")
+    }
 
+    "  Refused: {reason}.\n"
+  }
+}
+
+// A command that has an answer is handed to a function that returns it. The rest just act.
 fn obey(edit scene: World, edit finder: Finder, command: Command) -> Text {
   claim if command is :write_off(_) { identical(scene.servers, old scene.servers) }
 
   match command {
     :servers(_) => fail Mistake { message: "the servers have been started already" }
-    :write(via, cargo) => {
-      (leader, number) = scene.write(known(scene, via), cargo)
-      return "  {leader} takes it as entry {number}.\n"
-    }
-    :change_voters(via, voters) => {
-      if outsider(scene, scene.leader_via(known(scene, via)), voters) is some(name) {
-        return refused("{name} belongs to another cluster, and can never vote in {via}'s")
-      }
-
-      leader = scene.change_voters(via, voters)
-      return "  {leader} starts the change.\n"
-    }
-    :list_stranded(via) => {
-      leader = scene.server(scene.current_leader_via(known(scene, via))).replica
-      return briefing.stranded_listing(stranded.list(scene.coordinator), leader)
-    }
+    :write(via, cargo) => return write(edit scene, known(scene, via), cargo)
+    :change_voters(via, voters) => return change_voters(edit scene, known(scene, via), voters)
+    :list_stranded(via) => return list_stranded(scene, known(scene, via))
     :restore_committed(via) => return restore_committed(edit scene, known(scene, via))
     :restore_named(via, place) =>
       return restore_named(edit scene, edit finder, known(scene, via), place)
-    :wait(ticks) => for _ in 0..ticks { scene.tick() }
-    :wait_until_decided => return wait_until_decided(edit scene)
     :plan => return draw_up(edit scene)
+    :wait_until_decided => return wait_until_decided(edit scene)
+    :report => return report(scene)
+    :status => return wording.status(scene)
+    :show_log(name) => return wording.log_listing(scene.server(known(scene, name)).replica.disk)
+    :wait(ticks) => for _ in 0..ticks { scene.tick() }
     :approve(id) => scene.approve(id)
-    :cancel => if not scene.cancel() { return refused("no plan is open") }
-    :report => {
-      scene.reach_coordinator()
-      return wording.indented(briefing.loss_report(scene.coordinator))
-    }
+    :cancel => if not scene.cancel() { fail Refusal.no_open_plan }
     :write_off(names) => scene.write_off(names.map(name => known(scene, name)))
     :crash(names) => for name in all_known(scene, names) { scene.crash(name) }
     :restart(names) => for name in all_known(scene, names) { scene.restart(name) }
     :isolate(names) => scene.isolate(all_known(scene, names))
     :heal => scene.heal()
-    :status => return wording.status(scene)
-    :show_log(name) => return wording.log_listing(scene.server(known(scene, name)).replica.disk)
   }
 
   ""
+}
+
+fn write(edit scene: World, via: Name, cargo: Str) -> Text {
+  (leader, number) = scene.write(via, cargo)
+  "  {leader} takes it as entry {number}.\n"
+}
+
+fn change_voters(edit scene: World, via: Name, voters: [Name]) -> Text {
+  if outsider(scene, scene.leader_via(via), voters) is some(name) {
+    fail Refusal.outsider(name, via)
+  }
+
+  leader = scene.change_voters(via, voters)
+  "  {leader} starts the change.\n"
 }
 
 // A change that named such a server could wait for ever on a vote that never comes.
 fn outsider(scene: World, leader: Name, voters: [Name]) -> Name? {
   cluster = scene.server(leader).cluster
   voters.first_where(name => scene.coordinator.roster.get(name) is some(home) and home != cluster)
+}
+
+fn list_stranded(scene: World, via: Name) -> Text {
+  leader = scene.server(scene.current_leader_via(via)).replica
+  briefing.stranded_listing(stranded.list(scene.coordinator), leader)
 }
 
 fn restore_committed(edit scene: World, via: Name) -> Text {
@@ -125,8 +141,7 @@ fn restore_committed(edit scene: World, via: Name) -> Text {
 
 fn restore_named(edit scene: World, edit finder: Finder, via: Name, place: Place) -> Text {
   _ = scene.current_leader_via(via)  // Its refusals come first.
-  cargo = finder.find(place, scene.coordinator)
-    else return refused("{wording.place(place)} isn't stranded cargo")
+  cargo = finder.find(place, scene.coordinator) else fail Refusal.not_stranded(place)
   restore(edit scene, via, cargo)
 }
 
@@ -151,6 +166,11 @@ fn wait_until_decided(edit scene: World) -> Text {
   }
 
   if scene.coordinator.stage is :idle { "" } else { wording.indented(wording.recovery(scene)) }
+}
+
+fn report(scene: World) -> Text {
+  scene.reach_coordinator()
+  wording.indented(briefing.loss_report(scene.coordinator))
 }
 
 fn known(scene: World, name: Name) -> Name {

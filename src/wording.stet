@@ -6,7 +6,7 @@ import ./plan { NoPlan }
 import ./raft { Disk, Role }
 import ./server { Server }
 import ./wire { coordinator_name }
-import ./world { Event, Obstacle, World }
+import ./world { Event, World }
 
 const max_column_chars = 100
 
@@ -148,13 +148,5 @@ fn no_plan(reason: NoPlan) -> Text {
     :no_survivors => "no server of the current cluster answered"
     :can_elect(name) => "the cluster isn't broken, since the survivors can elect {name}"
     :contradiction(a, b) => "{a} and {b} disagree about a committed entry"
-  }
-}
-
-pub fn obstacle(reason: Obstacle) -> Text {
-  match reason {
-    :down(name) => "{name} is down"
-    :replaced(name) => "{name}'s cluster has been replaced"
-    :no_leader(name) => "{name} can't reach a leader"
   }
 }
