@@ -17,7 +17,7 @@ pub fn describe(proposed: Plan, coordinator: Coordinator) -> Text {
   var text =
     "Plan {proposed.id}: replace cluster {proposed.replaces()} with cluster {proposed.id}, "
   text.add("whose voters are {wording.names(proposed.voters())}.\n")
-  text.add(wording.columns(rows))
+  text.add(wording.columns(rows, indent: "  "))
   for survivor in proposed.survivors {
     if proposed.finds_half_finished(survivor.disk.log) {
       change = voter_change(survivor.disk.log.membership())
@@ -38,7 +38,7 @@ pub fn describe(proposed: Plan, coordinator: Coordinator) -> Text {
     text.add("so cluster {proposed.replaces()} may still be working.\n")
   }
 
-  text
+  text + "To go ahead: approve {proposed.id}\n"
 }
 
 fn voter_change(members: Membership) -> Text {
@@ -87,7 +87,8 @@ fn losses(recovery: Plan, coordinator: Coordinator) -> Text {
 
 fn findings(heading: Str, list: [Finding], as_of: Map<Name, ClusterId>) -> Text {
   if list.is_empty() { return "{heading}: none.\n" }
-  "{heading}:\n{wording.columns(list.map(found => finding_cells(found, as_of)))}"
+  rows = list.map(found => finding_cells(found, as_of))
+  "{heading}:\n" + wording.columns(rows, indent: "  ")
 }
 
 fn finding_cells(found: Finding, as_of: Map<Name, ClusterId>) -> List<Text> {
@@ -133,5 +134,5 @@ pub fn totals(items: [Item], leader: Replica) -> Text {
   statuses = items.map(item => stranded.status(leader, item.cargo.origin))
   restored = statuses.count(status => status is :restored(_))
   waiting = statuses.count(status => status is :waiting(_))
-  "  Restored: {restored}. Waiting: {waiting}. Not restored: {items.size - restored - waiting}.\n"
+  "Restored: {restored}. Waiting: {waiting}. Not restored: {items.size - restored - waiting}.\n"
 }

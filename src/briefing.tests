@@ -26,6 +26,7 @@ test "a plan prints each finding under its own heading, with its verdict and its
       entry 3  term 1  salt  was never committed  on b
     Not heard from: c d e.
     May have been lost: anything from entry 3 on that only they hold.
+    To go ahead: approve 1
 
     """
 }

@@ -36,7 +36,7 @@ fn run_line(edit current: Session, bytes: [u8]) {
   command = script.parse(line) else return Console.print(shown)
   answer = current.run(command)
   Console.print("> {shown}")
-  for answer_line in answer.lines() { Console.print(answer_line) }
+  for answer_line in answer.lines() { Console.print("  {answer_line}") }
 }
 
 fn play(options: Options, edit line_number: Int) {

@@ -19,7 +19,7 @@ pub type Session { conditions: Conditions, world: World? = none, finder: Finder 
 
 pub fn Session.new(conditions: Conditions) -> Session { Session { conditions } }
 
-// Returns the lines to print. Fails only with a Mistake.
+// Returns the lines of the answer, for the caller to indent. Fails only with a Mistake.
 pub fn Session.run(edit self, command: Command) -> Text {
   // No plan is approved unless the operator's command names it.
   claim before coordinator.Coordinator.approve(_, id) { command == :approve(id) }
@@ -40,7 +40,7 @@ pub fn Session.run(edit self, command: Command) -> Text {
 
   if edit @world is some(scene) {
     answer = obey_or_refuse(edit scene, edit @finder, command)
-    events = scene.take_events().map(((tick, event)) => "  [{tick}] {wording.event(event)}\n")
+    events = scene.take_events().map(((tick, event)) => "[{tick}] {wording.event(event)}\n")
     return events.join("") + answer
   }
 
@@ -68,7 +68,7 @@ fn obey_or_refuse(edit scene: World, edit finder: Finder, command: Command) -> T
       raft.Refusal(:not_leader) => panic("requests only go to a leader")
     }
 
-    "  Refused: {reason}.\n"
+    "Refused: {reason}.\n"
   }
 }
 
@@ -104,7 +104,7 @@ fn obey(edit scene: World, edit finder: Finder, command: Command) -> Text {
 
 fn write(edit scene: World, via: Name, cargo: Str) -> Text {
   (leader, number) = scene.write(via, cargo)
-  "  {leader} takes it as entry {number}.\n"
+  "{leader} takes it as entry {number}.\n"
 }
 
 fn change_voters(edit scene: World, via: Name, voters: [Name]) -> Text {
@@ -113,7 +113,7 @@ fn change_voters(edit scene: World, via: Name, voters: [Name]) -> Text {
   }
 
   leader = scene.change_voters(via, voters)
-  "  {leader} starts the change.\n"
+  "{leader} starts the change.\n"
 }
 
 // A change that named such a server could wait for ever on a vote that never comes.
@@ -147,16 +147,14 @@ fn restore_named(edit scene: World, edit finder: Finder, via: Name, place: Place
 
 fn restore(edit scene: World, via: Name, cargo: Cargo) -> Text {
   (leader, number) = scene.restore(via, cargo)
-  "  {leader} takes {wording.place(cargo.origin)} as entry {number}.\n"
+  "{leader} takes {wording.place(cargo.origin)} as entry {number}.\n"
 }
 
 fn draw_up(edit scene: World) -> Text {
   scene.start_survey()
   while scene.coordinator.stage is :surveying(_, _) { scene.tick() }
   :proposed(proposed) = scene.coordinator.stage else return ""  // An event says why.
-  wording.indented(
-    briefing.describe(proposed, scene.coordinator) + "To go ahead: approve {proposed.id}\n"
-  )
+  briefing.describe(proposed, scene.coordinator)
 }
 
 fn wait_until_decided(edit scene: World) -> Text {
@@ -165,12 +163,12 @@ fn wait_until_decided(edit scene: World) -> Text {
     scene.tick()
   }
 
-  if scene.coordinator.stage is :idle { "" } else { wording.indented(wording.recovery(scene)) }
+  if scene.coordinator.stage is :idle { "" } else { wording.recovery(scene) }
 }
 
 fn report(scene: World) -> Text {
   scene.reach_coordinator()
-  wording.indented(briefing.loss_report(scene.coordinator))
+  briefing.loss_report(scene.coordinator)
 }
 
 fn known(scene: World, name: Name) -> Name {

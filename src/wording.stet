@@ -12,19 +12,18 @@ const max_column_chars = 100
 
 pub fn names(list: [Name]) -> Text { list.join(" ") }
 
-pub fn indented(text: Str) -> Text { text.lines().map(line => "  {line}\n").join("") }
-
 // A row with a very long cell is printed whole but out of line, so that it pads no other.
-pub fn columns(rows: [List<Text>]) -> Text {
+// `indent` sets a table in from a heading of the same answer.
+pub fn columns(rows: [List<Text>], indent: Str = "") -> Text {
   lined_up = unicode.format_table(rows.filter(fits_columns), [])
   lines = lined_up.lines()
   var text = "", next = 0
   for at, row in rows {
     if fits_columns(row) {
-      text.add(indented(lines[next]))
+      text.add("{indent}{lines[next]}\n")
       next += 1
     } else {
-      text.add(indented(unicode.format_table(rows[at..at + 1], [])))
+      text.add(indent + unicode.format_table(rows[at..at + 1], []))
     }
   }
 
@@ -70,7 +69,7 @@ pub fn log_listing(disk: Disk) -> Text {
     )
   }
 
-  if rows.is_empty() { "  The log is empty.\n" } else { columns(rows) }
+  if rows.is_empty() { "The log is empty.\n" } else { columns(rows) }
 }
 
 pub const disk_headings: List<Text> = ["term", "entries", "committed", "voters"]
@@ -102,7 +101,7 @@ pub fn status(scene: World) -> Text {
     rows.push([name, shown_state, "{node.cluster}"] + disk_cells(node.replica.disk))
   }
 
-  columns(rows) + indented(recovery(scene))
+  columns(rows) + recovery(scene)
 }
 
 // Says what a recovery is waiting for, if anything.

@@ -38,13 +38,14 @@ fn expect_true_remarks(audit: Audit, proposed: Plan) {
   expect lines[proposed.survivors.size + 2..].map(line => copy line.cut(',').0) == remarks
 }
 
-// Expects that just such a plan has a warning, as the last thing that the operator reads of it.
+// Expects that just such a plan has a warning, as the last thing before the offer to approve it.
 fn expect_due_warning(audit: Audit, proposed: Plan) {
   cluster = audit.current_cluster()
   warning = briefing.describe(proposed, audit.world.coordinator).cut_text("\nWarning: ").1
   if leaves_all_voters_behind(proposed) {
     expect warning
       == "no survivor is known to be a current voter, so cluster {cluster} may still be working.\n"
+        + "To go ahead: approve {proposed.id}\n"
   } else {
     expect warning is none
   }
