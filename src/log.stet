@@ -158,6 +158,7 @@ pub fn Log.of(take entries: List<Entry>) -> Log {
   Log { entries, membership_number }
 }
 
+// Returns the number of the last membership entry, or 0.
 fn find_membership(entries: [Entry]) -> Size {
   if entries.find_last_where(entry => entry.record is :members(_)) is some(at) { at + 1 } else { 0 }
 }
@@ -165,11 +166,14 @@ fn find_membership(entries: [Entry]) -> Size {
 pub fn last_membership(entries: [Entry]) -> Membership {
   claim result == membership_at(entries, entries.size)
 
-  for entry in reverse entries {
-    if entry.record is :members(membership) { return membership }
-  }
+  membership_in(entries, find_membership(entries))
+}
 
-  :stable([])
+// A log with no membership entry, whose number is then 0, has no voters.
+fn membership_in(entries: [Entry], number: Size) -> Membership {
+  if number == 0 { return :stable([]) }
+  :members(membership) = entries[number - 1].record else panic("it's a membership entry's number")
+  membership
 }
 
 pub fn Log.size(self) -> Size { @entries.size }
@@ -191,10 +195,7 @@ pub fn Log.membership(self) -> Membership {
   claim result == membership_at(@entries, @entries.size)
   claim never panics
 
-  if @membership_number == 0 { return :stable([]) }
-  :members(membership) =
-    @entries[@membership_number - 1].record else panic("membership_number names a membership entry")
-  membership
+  membership_in(@entries, @membership_number)
 }
 
 pub fn Log.push(edit self, take entry: Entry) {
