@@ -198,6 +198,17 @@ pub fn Log.membership(self) -> Membership {
   membership_in(@entries, @membership_number)
 }
 
+pub spec fn is_last_joint(entries: [Entry], number: Int) -> Bool {
+  entries.get(number - 1)?.record is some(:members(:joint(_, _)))
+    and every at, entry in entries { at < number or entry.record is not :members(:joint(_, _)) }
+}
+
+// The number of the entry that began the log's last change of voters.
+pub fn Log.last_joint_number(self) -> Size? {
+  at = try @entries.find_last_where(entry => entry.record is :members(:joint(_, _)))
+  at + 1
+}
+
 pub fn Log.push(edit self, take entry: Entry) {
   if entry.record is :members(_) { @membership_number = @size() + 1 }
   @entries.push(entry)

@@ -1,5 +1,5 @@
 // Draws up a new cluster from what the survivors of a broken one report.
-import ./log { Entry, Log, Name, ever_mentions, last_membership, membership_at }
+import ./log { Entry, Log, Name, ever_mentions, is_last_joint, last_membership, membership_at }
 import ./raft { Disk }
 
 // The first cluster is number 0. A plan has the number of the cluster that it would found, and a
@@ -156,25 +156,35 @@ pub fn Plan.removed_survivors(self) -> List<Name> {
 // Whether this log's last change of voters is still open, as far as the known committed entries
 // show. The log alone can't tell, since a leader stops writing to a server that it removes.
 pub fn Plan.finds_half_finished(self, log: Log) -> Bool {
-  // It isn't if they have the log's last membership entry, and an end of that change. If the log
-  // has no end of its own, that's the only way.
-  spec at = log.membership_number - 1
-  spec is_seen_through = at >= 0
-    and @known_entries().get(at) == log.entries.get(at)
-    and any end in at..@known_committed { @history[end].record is :members(:stable(_)) }
-  claim if is_seen_through { not result }
-  claim if log.membership() is :joint(_, _) and not is_seen_through { result }
+  // It's open unless they see it through, from the log's last membership entry or from the joint
+  // entry that began it. That one counts because another leader or a recovery may have ended it.
+  // A log with no joint entry got its voters in one step, as when a cluster is founded, so it's
+  // open until that entry is known to be committed.
+  claim result
+    == (log.membership_number > 0 and not any number in 1..=log.size() {
+      (number == log.membership_number or is_last_joint(log.entries, number))
+        and @sees_through(log, number)
+    })
+
+  log.membership_number > 0
+    and not @knows_end_of(log, log.membership_number)
+    and not (log.last_joint_number() is some(start) and @knows_end_of(log, start))
+}
+
+// The known committed entries have this entry of the log, and that or a later one ends a change.
+spec fn Plan.sees_through(self, log: Log, number: Int) -> Bool {
+  number > 0
+    and @known_entries().get(number - 1) == log.entries.get(number - 1)
+    and any end in number - 1..@known_committed { @history[end].record is :members(:stable(_)) }
+}
+
+fn Plan.knows_end_of(self, log: Log, number: Size) -> Bool {
+  require 0 < number <= log.size()
+  claim result == @sees_through(log, number)
 
   known = @known_entries()
-  if log.membership_number == 0 { return false }
-  last = log.membership_number - 1
-  if log.membership() is :stable(_) and known.get(last) == log.entries[last] { return false }
-
-  // Go by the entry that began the change, since another leader may have written its end.
-  start =
-    log.entries.find_last_where(entry => entry.record is :members(:joint(_, _))) else return true
-  known.get(start) != log.entries[start]
-    or not known[start + 1..].any(entry => entry.record is :members(:stable(_)))
+  known.get(number - 1) == log.entries[number - 1]
+    and known[number - 1..].any(entry => entry.record is :members(:stable(_)))
 }
 
 // Whether a survivor is among the voters that the history ends with, or is moving to.
