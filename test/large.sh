@@ -1,53 +1,45 @@
 #!/bin/sh
 # Recovers a long log and a wide cluster with the built program, $PROGRAM.
 set -eu
+. "$(dirname "$0")/helpers.sh"
 
-# 50,000 entries survive, and 50,000 more are stranded.
 {
-  printf 'servers a b c d e\nwait\n'
-  seq -f 'at a write early %.0f' 50000
-  printf 'wait 2000\nisolate a b c\n'
-  seq -f 'at a write late %.0f' 50000
-  printf 'wait 2000\ncrash a b c\nplan\napprove 1\nwait\nrestart a b c\nheal\nwait\nreport\n'
-} | "$PROGRAM" > out
-grep -q 'Known committed, and kept: entries 1 to 50002\.' out
-[ "$(grep -c 'late .* was committed  on a b c$' out)" = 50000 ]
+  say 'servers a b c d e;wait'
+  write_many 50000 early
+  say 'wait 2000;isolate a b c'
+  write_many 50000 late
+  say 'wait 2000;crash a b c;plan;approve 1;wait;restart a b c;heal;wait;report'
+} > in
+run '50,000 entries survive, and 50,000 more are stranded'
+expect_lines 2 'Known committed, and kept: entries 1 to 50002\.'  # in the plan and in the report
+expect_lines 50000 'late .* was committed  on a b c$'
 
-# 50,000 entries are only in the report of a survivor that's lost between two plans.
 {
-  printf 'servers a b c d e\nwait\nisolate e\n'
-  seq -f 'at a write tea %.0f' 50000
-  printf 'wait 2000\ncrash a b c\nheal\nplan\ncrash d\nplan\n'
-} | "$PROGRAM" > out
-[ "$(grep -c 'tea .* was committed  on d (as of plan 1)$' out)" = 50000 ]
+  say 'servers a b c d e;wait;isolate e'
+  write_many 50000 tea
+  say 'wait 2000;crash a b c;heal;plan;crash d;plan'
+} > in
+run "50,000 entries are only in the report of a survivor that's lost between two plans"
+expect_lines 50000 'tea .* was committed  on d (as of plan 1)$'
 
-# 200,000 entries are stranded. Half of them are restored by name, and then the rest at once.
 {
-  printf 'servers a b c d e\nwait\nisolate a b c\n'
-  seq -f 'at a write crate %.0f' 200000
-  printf 'wait 8000\nplan\napprove 1\nwait 200\nheal\nwait\n'
+  say 'servers a b c d e;wait;isolate a b c'
+  write_many 200000 crate
+  say 'wait 8000;plan;approve 1;wait 200;heal;wait'
   seq -f 'at d restore cluster 0 entry %.0f term 1' 3 2 200002
-  printf 'at d restore\nwait 8000\nat d restore\nat d stranded\n'
-} | "$PROGRAM" > out
-[ "$(grep -c 'takes cluster 0' out)" = 200000 ]
-[ "$(grep -c 'crate .* was committed  restored as entry' out)" = 200000 ]
+  say 'at d restore;wait 8000;at d restore;at d stranded'
+} > in
+run 'of 200,000 stranded entries, half are restored by name, and then the rest at once'
+expect_lines 200000 'takes cluster 0'
+expect_lines 200000 'crate .* was committed  restored as entry'
 
-# 51 of 101 servers are lost, are written off, and come back.
-lost=$(seq -s ' ' -f 's%.0f' 51)
-"$PROGRAM" > out <<SCRIPT
-servers $(seq -s ' ' -f 's%.0f' 101)
-wait
-crash $lost
-plan
-approve 1
-wait
-write off $lost
-report
-restart $lost
-wait 1000
-report
-SCRIPT
-[ "$(grep -c 'joins cluster 1' out)" = 50 ]
-[ "$(grep -c 'is shut out' out)" = 51 ]
-grep -q 'commits entry 4 in cluster 1' out
-grep -qxF "  Written off: $lost." out
+lost=$(servers_up_to 51)
+{
+  say "servers $(servers_up_to 101);wait;crash $lost;plan;approve 1;wait"
+  say "write off $lost;report;restart $lost;wait 1000;report"
+} > in
+run '51 of 101 servers are lost, are written off, and come back'
+expect_lines 50 'joins cluster 1'
+expect_lines 51 'is shut out'
+expect_lines 1 'commits entry 4 in cluster 1'
+expect_lines 1 "^  Written off: $lost\.$"

@@ -3,72 +3,83 @@
 # each answer, before and after later recoveries. A run takes seconds, or minutes if each name
 # searches a log.
 set -eu
-n=200000
+. "$(dirname "$0")/helpers.sh"
 
-say() { echo "$1" | tr ';' '\n'; }
-write_all() { seq -f 'at a write crate %.0f' $n; }
+crates=200000
+taken='takes cluster 0 entry'
+had_already='already has it'
+not_stranded="isn't stranded cargo"
 
-# name_all SERVER CLUSTER FIRST_ENTRY TERM
-name_all() { seq -f "at $1 restore cluster $2 entry %.0f term $4" "$3" $(($3 + n - 1)); }
+# Prints this command for the first crate, and then one with the next entry's number for each other.
+for_each_crate() {
+  before=${1%% entry *}
+  rest=${1#* entry }
+  first=${rest%% *}
+  seq -f "$before entry %.0f ${rest#* }" "$first" $((first + crates - 1))
+}
 
-# recover_again SERVER PLAN breaks a cluster of one by adding a server that's lost at once.
-recover_again() { say "wait;at $1 voters $1 x$2;crash x$2;plan;approve $2;wait 200"; }
-
-# expect_answers TITLE TAKEN HAD_ALREADY NOT_STRANDED runs the file `in`, and counts whole rounds of
-# names.
-expect_answers() {
-  timeout 30 "$PROGRAM" in > out || { echo "$1: exit code $?, where 124 is a timeout"; exit 1; }
-  seen=
-  for answer in 'takes cluster 0 entry' 'already has it' "isn't stranded cargo"; do
-    seen="$seen $(grep -c "$answer" out || true)"
-  done
-  [ "$seen" = " $(($2 * n)) $(($3 * n)) $(($4 * n))" ] || { echo "$1: answers were$seen"; exit 1; }
+# Breaks a cluster of just this server, by adding one that's lost at once, and approves this plan.
+recover_again() {
+  server=$1
+  plan=$2
+  say "wait;at $server voters $server x$plan;crash x$plan;plan;approve $plan;wait 200"
 }
 
 {
   say 'servers a b c d e;wait'
-  write_all
+  write_many $crates crate
   say 'wait 8000;crash a b c;plan;approve 1;wait'
-  name_all e 0 3 1
+  for_each_crate 'at e restore cluster 0 entry 3 term 1'
   say 'crash d;plan;approve 2;wait'
-  name_all e 0 3 1
+  for_each_crate 'at e restore cluster 0 entry 3 term 1'
   recover_again e 3
-  name_all e 1 3 1
+  for_each_crate 'at e restore cluster 1 entry 3 term 1'
 } > in
-expect_answers 'cargo that was kept' 0 0 3
+run 'cargo that was kept'
+expect_lines 0 "$taken"
+expect_lines 0 "$had_already"
+expect_lines $((3 * crates)) "$not_stranded"
 
 {
   say 'servers a b c;wait;isolate a b'
-  write_all
+  write_many $crates crate
   say 'wait 8000;plan;approve 1;wait 200;heal;wait'
   recover_again c 2
-  name_all c 0 3 1
+  for_each_crate 'at c restore cluster 0 entry 3 term 1'
   recover_again c 3
-  name_all c 0 3 1
-  name_all c 0 3 2 | sed 'a wait 1'
+  for_each_crate 'at c restore cluster 0 entry 3 term 1'
+  for_each_crate 'at c restore cluster 0 entry 3 term 2' | sed 'a wait 1'
 } > in
-expect_answers 'stranded cargo, whose copies are kept' 1 1 1
+run 'stranded cargo, whose copies are kept'
+expect_lines $crates "$taken"
+expect_lines $crates "$had_already"
+expect_lines $crates "$not_stranded"
 
 # Only a's earlier report has the cargo, and a then hands in a log without it.
 {
   say 'servers a b c d e f g;wait;crash b c d e f g'
-  write_all
+  write_many $crates crate
   say 'plan;crash a;wait;restart f g;plan;approve 2;wait 200;isolate a b c d e;crash f'
-  name_all g 0 3 1
+  for_each_crate 'at g restore cluster 0 entry 3 term 1'
   say 'restart b c d e;wait;restart a;wait;heal;wait;crash g;wait'
   say 'restart f;plan;approve 3;wait;restart g;wait'
-  name_all f 0 3 1
+  for_each_crate 'at f restore cluster 0 entry 3 term 1'
   recover_again f 4
-  name_all f 0 3 1
-  name_all f 2 5 3
-  name_all f 0 3 7
+  for_each_crate 'at f restore cluster 0 entry 3 term 1'
+  for_each_crate 'at f restore cluster 2 entry 5 term 3'
+  for_each_crate 'at f restore cluster 0 entry 3 term 7'
 } > in
-expect_answers 'cargo whose copies alone are stranded' 2 2 1
+run 'cargo whose copies alone are stranded'
+expect_lines $((2 * crates)) "$taken"
+expect_lines $((2 * crates)) "$had_already"
+expect_lines $crates "$not_stranded"
 
-servers_up_to() { seq -s ' ' -f 's%.0f' "$1"; }
 {
   say "servers $(servers_up_to 701);crash $(servers_up_to 351);plan;approve 1;wait 20"
   say "crash $(servers_up_to 700);plan;approve 2;wait"
-  name_all s701 0 3 1
+  for_each_crate 'at s701 restore cluster 0 entry 3 term 1'
 } > in
-expect_answers 'a wide cluster' 0 0 1
+run 'a wide cluster'
+expect_lines 0 "$taken"
+expect_lines 0 "$had_already"
+expect_lines $crates "$not_stranded"
