@@ -1,6 +1,7 @@
 // These tests run the real main on a simulated machine.
 import server/scenarios { CommandResult, run_command, write_file }
 
+const readme: Str = embed "../README.md"
 const examples: [(Str, Str)] = embed "../examples/"
 const example_outputs: [(Str, Str)] = embed "../test/expected/"
 const transcripts: [(Str, Str)] = embed "../test/transcripts/"
@@ -68,6 +69,19 @@ test "each example prints its transcript" with scenarios {
     expect run_command("", input: contents_of(examples, name))
       == CommandResult { stdout: contents_of(example_outputs, name) }
   })
+}
+
+test "README.md shows just what its example prints" {
+  var shown = "", is_in_block = false
+  for line in readme.lines() {
+    if line.starts_with("```") {
+      is_in_block = line == "```text"
+    } else if is_in_block {
+      shown.add("{line}\n")
+    }
+  }
+
+  expect shown == contents_of(example_outputs, "tea.txt")
 }
 
 test "each transcript is what its own commands print" with scenarios {
