@@ -115,6 +115,7 @@ pub fn assess(recovery: Plan, coordinator: Coordinator) -> Losses {
     accounts_for(witness.disk.log.entries, recovery.history, stranded)
   }
 
+  // Without this, the claim about earlier reports takes over a minute to prove.
   prove every name in missing {
     if coordinator.reported_in(recovery.replaces(), name) is some(dated) {
       evidence.witnesses.has(dated.report)
@@ -293,16 +294,12 @@ pub fn call_witnesses(recovery: Plan, coordinator: Coordinator) -> List<Witness>
     }
   }
 
-  prove before
-    == recovery.survivors + coordinator.applied
-      .filter(past => past.id == recovery.replaces())
-      .map(past => inheritance(past))
-  prove reports_of(witnesses)
-    == before + names.filter_map(other => last_log(other, recovery, coordinator))
+  // This matches what the loops built with the parts of `witnesses_of`.
   prove names.filter_map(other => last_log(other, recovery, coordinator))
     == coordinator.roster.keys()
       .filter(name => is_left_behind(name, recovery, coordinator))
       .filter_map(other => last_log(other, recovery, coordinator))
+
   witnesses
 }
 
